@@ -1,0 +1,60 @@
+// A puzzle is a completed ball with most of its letters hidden.
+import json { Json }
+import random { Rng }
+import ./ball { Ball }
+import ./shape { Edge, Face, edge_count, edges_of, faces }
+import ./words
+
+pub table Level | label: Str | starting_letters: Int | has_clues: Bool {
+  gentle        | "Gentle"   | 12                    | true
+  tricky        | "Tricky"   | 4                     | true
+  clueless      | "Clueless" | 19                    | false
+}
+
+Level is Json
+
+pub const last_ball_number = 9999
+
+pub type BallNumber = Int where 1 <= it <= last_ball_number
+
+// A level and a number give the same puzzle to everyone.
+pub data PuzzleId { level: Level = :gentle, number: BallNumber = 1 }
+PuzzleId is Json
+
+// A starting letter is only an edge's number, so it can't differ from the hidden ball's letter.
+pub type Puzzle {
+  pub readonly id: PuzzleId,
+  pub readonly hidden: Ball,
+  pub readonly starting_edges: List<Edge>,
+}
+
+pub fn Puzzle.new(id: PuzzleId) -> Puzzle {
+  var rng = random.stream(id.number, Int(id.level))
+  hidden = Ball.find(edit rng)
+  Puzzle { id, hidden, starting_edges: spread_edges(id.level.starting_letters, edit rng) }
+}
+
+pub fn Puzzle.clue(self, face: Face) -> Text? {
+  if @id.level.has_clues { words.clue_for(@hidden.answers[face]) } else { none }
+}
+
+// Each edge goes where its two faces have the fewest so far, so that no face is given away.
+fn spread_edges(count: Int, edit rng: Rng) -> List<Edge> {
+  var unused = List<Edge>()
+  for edge in 0..edge_count { unused.push(edge) }
+  rng.shuffle(edit unused)
+  var chosen = List<Edge>()
+  for _ in 0..count {
+    next = copy unused.min_by(edge => crowding(edge, chosen)) else break
+    unused.retain(edge => edge != next)
+    chosen.push(next)
+  }
+
+  chosen
+}
+
+fn crowding(edge: Edge, chosen: [Edge]) -> Int {
+  faces
+    .filter(face => edges_of(face).has(edge))
+    .sum(face => edges_of(face).count(other => chosen.has(other)).pow(2))
+}
