@@ -2,7 +2,7 @@
 import random { Rng }
 import ./ring { Reading, Ring, ways }
 import ./shape { Face, edge_count, edges_of, face_count, faces, side_count, sides }
-import ./words { Letter, Word, clued_words }
+import ./words { Letter, Word, clued_words, listed_words }
 
 // One place for each edge. A face has no letters of its own, so two faces can't disagree.
 pub type Letters = [Letter?; 30]
@@ -21,13 +21,13 @@ pub fn write_at(edit letters: Letters, face: Face, by_side: Word) {
 pub type Ball { pub readonly letters: Letters, pub readonly answers: [Word; 12] }
   // Every face reads as a built-in word.
   claim every face: Face {
-    clued_words.has(@answers[face]) and ring.reads_as(ring_at(@letters, face), @answers[face])
+    listed_words.has(@answers[face]) and ring.reads_as(ring_at(@letters, face), @answers[face])
   }
 
 // This is the only way to make a Ball, so nothing has to be proved about the search.
 fn Ball.checked(letters: Letters, answers: [Word; 12]) -> Ball? {
   is_complete = faces.all(
-    face => clued_words.has(answers[face])
+    face => listed_words.has(answers[face])
       and ring.status(ring_at(letters, face), [answers[face]]) is :finished(_)
   )
   if is_complete { Ball { letters, answers } } else { none }

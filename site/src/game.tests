@@ -1,0 +1,88 @@
+import ./helpers { after_writing, first_game, hidden_reading, shown, solved_on }
+import ./ring { Way, first_way }
+import ./words { spell, word }
+
+test "a word's letters appear on its neighbors too" {
+  game = first_game()
+  expect [0, 1, 2].map(face => shown(game, face)) == ["..IC.", ".CA..", "...OR"]
+  spiced = after_writing(game, 0, "spice")
+  expect [0, 1, 2].map(face => shown(spiced, face)) == ["SPICE", "SCA..", "P..OR"]
+}
+
+test "a word is refused if it isn't listed, or clashes with a starting letter or a neighbor" {
+  way = Way { start: 0 }
+  expect first_game().with_word(0, Reading { word: word("zzicz"), way }) is none
+  expect first_game().with_word(0, Reading { word: word("space"), way }) is none
+  expect first_game().with_word(0, Reading { word: word("price"), way }) is not none
+  expect solved_on([1]).with_word(0, Reading { word: word("price"), way }) is none
+}
+
+test "a word replaces the one that was on its face" {
+  expect shown(after_writing(solved_on([0]), 0, "twice"), 0) == "TWICE"
+}
+
+test "erasing a word leaves the starting letters and those of its neighbors" {
+  game = solved_on([0, 1]).without_word(0)
+  expect (shown(game, 0), shown(game, 1)) == ("S.IC.", "SCARF")
+}
+
+test "a face can be finished by its neighbors alone" {
+  expect solved_on([1, 2, 3, 4, 5]).status(0)
+    == :finished(Reading { word: word("spice"), way: Way { start: 0 } })
+}
+
+test "a ring that spells two words reads as the one that was written" {
+  text = each("LEVER", "REVEL")
+  status = after_writing(first_game(), 11, text).status(11)
+  expect status is :finished(reading) and spell(reading.word) == text
+}
+
+test "a hint corrects a wrong letter first, and drops the word that had it" {
+  game = after_writing(first_game(), 0, "slice")
+  hinted = game.with_hint(2) else panic("there's a hint")
+  expect (shown(game, 2), shown(hinted, 2)) == ("L..OR", "P..OR")
+  expect shown(hinted, 0) == ".PIC." and hinted.written[0] is none
+}
+
+test "a face that's right has no hint to give" { expect solved_on([0]).with_hint(0) is none }
+
+type Move = guess(Face, u16) | answer(Face) | erase(Face) | hint(Face)
+
+fn after_move(game: Game, move: Move) -> Game {
+  match move {
+    :guess(face, pick) => {
+      around = game.without_word(face).ring(face)
+      fitting = listed_words.filter(listed => first_way(around, listed) is not none)
+      if fitting.is_empty() {
+        game
+      } else {
+        after_writing(game, face, spell(fitting[pick % fitting.size]))
+      }
+    }
+    :answer(face) => game.with_word(face, hidden_reading(game.puzzle, face)) else game
+    :erase(face) => game.without_word(face)
+    :hint(face) => game.with_hint(face) else game
+  }
+}
+
+test "a move loses no other word without cause, and leaves no stray letter" (moves: List<Move>) {
+  var game = first_game()
+  for move in moves {
+    next = after_move(game, move)
+    for face in faces.filter(face => next.written[face] != game.written[face]) {
+      expect match move {
+        :guess(moved, _) | :answer(moved) | :erase(moved) => face == moved
+        :hint(_) => next.revealed_edges.any(
+          edge => edges_of(face).has(edge) and next.letters[edge] != game.letters[edge]
+        )
+      }
+    }
+
+    game = next
+    in_words = faces.filter(face => game.written[face] is not none).flat_map(face => edges_of(face))
+    for edge in 0..30 {
+      expect (game.letters[edge] is not none)
+        == (game.puzzle.starting_edges + game.revealed_edges + in_words).has(edge)
+    }
+  }
+}

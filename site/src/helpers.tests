@@ -1,0 +1,36 @@
+import ./ball { ring_at }
+import ./game { Game }
+import ./puzzle { Puzzle, PuzzleId }
+import ./ring { Reading, first_way }
+import ./shape { Face }
+import ./words { spell, word }
+
+// Gentle ball 1. Its first three faces start as ..IC., .CA.. and ...OR, by side.
+pub fn first_game() -> Game { Game(Puzzle(PuzzleId {})) }
+
+// A dot is a blank side.
+pub fn shown(game: Game, face: Face) -> Text {
+  game.ring(face).map(side => side.map(letter => spell([letter])) else ".").join("")
+}
+
+// Writes the word in the first way that fits.
+pub fn after_writing(game: Game, face: Face, text: Str) -> Game {
+  way = first_way(game.without_word(face).ring(face), word(text)) else panic("the word fits")
+  game.with_word(face, Reading { word: word(text), way }) else panic("the word is listed")
+}
+
+pub fn hidden_reading(puzzle: Puzzle, face: Face) -> Reading {
+  answer = puzzle.hidden.answers[face]
+  way = first_way(ring_at(puzzle.hidden.letters, face), answer) else panic("the ball is complete")
+  Reading { word: answer, way }
+}
+
+// The first game, with the hidden ball's words on these faces.
+pub fn solved_on(solved: [Face]) -> Game {
+  var game = first_game()
+  for face in solved {
+    game = game.with_word(face, hidden_reading(game.puzzle, face)) else panic("the answer fits")
+  }
+
+  game
+}
