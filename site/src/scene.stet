@@ -30,7 +30,7 @@ pub data Panel {
 pub data Scene { panels: List<Panel> }
 
 const eye_distance = 16.0
-const bead_radius = 0.225
+const bead_radius = 0.245
 const loose_bead_inset = 0.13
 const margin = 0.3
 const toward_lamp = vec3(-0.36, 0.48, 0.8)

@@ -1,0 +1,39 @@
+import test_tabs { BrowserTab, TestColor, css }
+import vectors { vec2 }
+import ./camera { Camera, overhead }
+import ./net { Folds, flat }
+import ./scene { Pixel, Scene }
+import ./shape { Face }
+
+// One of the page's canvases, with where things should be on it.
+pub data Drawing { tab: BrowserTab, target: Text, scene: Scene }
+
+pub fn drawing_of(tab: BrowserTab, id: Str, folds: Folds, camera: Camera) -> Drawing {
+  target = css("#{id}")
+  box = tab.bounding_box(target)
+  Drawing { tab, target, scene: Scene(folds, camera, vec2(box.width, box.height)) }
+}
+
+pub fn flat_view(tab: BrowserTab) -> Drawing { drawing_of(tab, "flat", flat, overhead) }
+
+pub fn Drawing.color_at(self, pixel: Pixel) -> TestColor {
+  @tab.color_at(@target, pixel.x, pixel.y)
+}
+
+pub fn Drawing.click(self, face: Face) {
+  center = @scene.panel_of(face).center
+  @tab.point_at(@target, center.x, center.y)
+  @tab.pointer_down()
+  @tab.pointer_up()
+}
+
+pub type Tint = paper | amber | red | colored | nothing
+
+// Looks near a corner, which is clear of the beads and the number.
+pub fn Drawing.tint(self, face: Face) -> Tint {
+  panel = @scene.panel_of(face)
+  TestColor { r, g, b, a } = @color_at(panel.center.mix(panel.corners[0], 0.72))
+  if a < 255 { return :nothing }
+  if not (r >= g >= b) { return :colored }
+  if r - g > 80 { :red } else if r - b > 70 { :amber } else { :paper }
+}

@@ -1,0 +1,164 @@
+// Paints a board on a canvas.
+import browser
+import math { tau }
+import ./board { Board, Origin }
+import ./net
+import ./ring { Status, Way }
+import ./scene { Bead, Panel, Pixel, Scene }
+import ./shape { Face, across, edges_of, number_of, sides }
+import ./words { spell }
+
+const ink = "#182236"
+const highlight = "#ffb627"
+const typeface = "ui-rounded, 'Avenir Next', 'Segoe UI', Helvetica, Arial, sans-serif"
+
+// None of these is near the red of an impossible face, or the amber of the selected one.
+const finished_hues = [172, 212, 138, 262, 192, 96, 286, 180, 226, 118, 246, 156]
+
+pub fn paint_scene(pen: CanvasRenderingContext2D, scene: Scene, board: Board, selected: Face?) {
+  pen.line_join = :round
+  pen.line_cap = :round
+  pen.text_align = :center
+  for panel in scene.panels {
+    paint_panel(pen, panel, board.statuses[panel.face], panel.face == selected)
+    if board.statuses[panel.face] is :finished(reading) { paint_arrow(pen, panel, reading.way) }
+    for bead in panel.beads {
+      paint_bead(pen, bead, board, selected is some(face) and edges_of(face).has(bead.edge))
+    }
+  }
+}
+
+// The shadows are one shape, so that they're no darker where they overlap.
+pub fn paint_shadow(pen: CanvasRenderingContext2D, scene: Scene, opacity: F64) {
+  pen.begin_path()
+  for panel in scene.panels {
+    corners = panel.shadow
+    is_clockwise = (corners[1] - corners[0]).cross(corners[2] - corners[1]) > 0.0
+    trace_polygon(pen, if is_clockwise { corners } else { corners.reversed() })
+  }
+
+  pen.fill_style = "rgb(3 8 20 / {opacity})"
+  pen.fill()
+}
+
+// Joins each of the face's beads to its twin on the face that will meet it.
+pub fn paint_threads(pen: CanvasRenderingContext2D, scene: Scene, face: Face) {
+  panel = scene.panel_of(face)
+  pen.save()
+  pen.stroke_style = highlight
+  pen.line_width = 2
+  pen.line_cap = :round
+  pen.set_line_dash([1.0, 5.0])
+  for side in sides {
+    (other_face, other_side) = across(face, side)
+    other = scene.panel_of(other_face)
+    (from, to) = (panel.beads[side].center, other.beads[other_side].center)
+    bulge = (to - from).length() * 0.3
+    leaving = from + (from - panel.center).normalize_or_zero() * bulge
+    arriving = to + (to - other.center).normalize_or_zero() * bulge
+    pen.begin_path()
+    pen.move_to(from.x, from.y)
+    pen.bezier_curve_to(leaving.x, leaving.y, arriving.x, arriving.y, to.x, to.y)
+    pen.stroke()
+  }
+
+  pen.restore()
+}
+
+fn paint_panel(pen: CanvasRenderingContext2D, panel: Panel, status: Status, is_selected: Bool) {
+  unit = panel.beads[0].radius
+  pen.begin_path()
+  trace_polygon(pen, panel.corners)
+  pen.fill_style = panel_color(panel, status, is_selected)
+  pen.fill()
+  stroke(pen, ink, unit * 0.09)
+  if is_selected {
+    pen.begin_path()
+    trace_polygon(pen, panel.corners.map(corner => corner.mix(panel.center, 0.05)))
+    stroke(pen, highlight, unit * 0.24)
+  }
+
+  // The number stays upright, so it has to fade before a slanting face gets too narrow for it.
+  pen.global_alpha = ((panel.facing - 0.25) * 6.0).clamp(0.0, 1.0)
+  if status is :impossible {
+    paint_text(pen, "{number_of(panel.face)}!", panel.center, unit * 1.2, "white")
+  } else {
+    paint_text(pen, "{number_of(panel.face)}", panel.center, max(unit * 0.8, 10.0), "{ink}c0")
+  }
+
+  pen.global_alpha = 1
+}
+
+fn panel_color(panel: Panel, status: Status, is_selected: Bool) -> Text {
+  (hue, saturation, lightness) = match status {
+    :open => if is_selected { (43, 100, 80.0) } else { (42, 32, 89.0) }
+    :finished(_) => (finished_hues[panel.face], 52, 71.0)
+    :impossible => (4, 72, 56.0)
+  }
+
+  "hsl({hue} {saturation}% {lightness * (0.74 + 0.26 * panel.light)}%)"
+}
+
+// The arrow lies in the face, and runs from a dot at the word's first letter to its last.
+fn paint_arrow(pen: CanvasRenderingContext2D, panel: Panel, way: Way) {
+  radius = 0.235
+  pen.save()
+  pen.transform(
+    panel.x_axis.x, panel.x_axis.y, panel.y_axis.x, panel.y_axis.y, panel.center.x, panel.center.y,
+  )
+  pen.rotate(net.angle_of(way.start))
+  if way.is_reversed { pen.scale(1, -1) }
+  pen.global_alpha = 0.6
+  pen.fill_style = ink
+  pen.begin_path()
+  pen.arc(radius, 0, 0.05, 0, tau)
+  pen.fill()
+  pen.begin_path()
+  pen.arc(0, 0, radius, 0.26, net.angle_of(4))
+  pen.rotate(net.angle_of(4))
+  pen.move_to(radius - 0.06, -0.05)
+  pen.line_to(radius, 0.01)
+  pen.line_to(radius + 0.04, -0.07)
+  stroke(pen, ink, 0.026)
+  pen.restore()
+}
+
+// Gives the colors of the bead, its rim and its letter.
+table bead_colors(origin: Origin) -> (Str, Str, Str) {
+  :blank    => ("#f3efe6", "#9a937f", ink)
+  :starting => ("#2c4a86", "#f3efe6", "white")
+  :revealed => ("#7b3fb5", "#f3efe6", "white")
+  :written  => ("white", ink, ink)
+}
+
+fn paint_bead(pen: CanvasRenderingContext2D, bead: Bead, board: Board, is_selected: Bool) {
+  (bead_color, rim_color, letter_color) = bead_colors(board.origins[bead.edge])
+  pen.begin_path()
+  pen.arc(bead.center.x, bead.center.y, bead.radius, 0, tau)
+  if is_selected { stroke(pen, highlight, bead.radius * 0.36) }
+  pen.fill_style = bead_color
+  pen.fill()
+  stroke(pen, rim_color, max(bead.radius * 0.06, 1.0))
+  letter = board.letters[bead.edge] else return
+  paint_text(pen, spell([letter]), bead.center, bead.radius * 1.35, letter_color)
+}
+
+// Capitals and digits are about 0.72 of a font's size tall, which centers them better than the
+// canvas's own middle baseline does.
+fn paint_text(pen: CanvasRenderingContext2D, text: Str, center: Pixel, size: F64, color: Str) {
+  pen.font = "700 {size.to_fixed(1)}px {typeface}"
+  pen.fill_style = color
+  pen.fill_text(text, center.x, center.y + size * 0.36)
+}
+
+fn trace_polygon(pen: CanvasRenderingContext2D, corners: [Pixel]) {
+  pen.move_to(corners[0].x, corners[0].y)
+  for corner in corners[1..] { pen.line_to(corner.x, corner.y) }
+  pen.close_path()
+}
+
+fn stroke(pen: CanvasRenderingContext2D, color: Str, width: F64) {
+  pen.stroke_style = color
+  pen.line_width = width
+  pen.stroke()
+}

@@ -1,0 +1,50 @@
+// A canvas that shows the board, folded and seen as its caller says.
+import browser
+import vectors { vec2 }
+import ./camera { Camera }
+import ./net { Folds }
+import ./paint
+import ./play
+import ./scene { Scene }
+import ./shape { Face }
+
+pub view Picture(folds: Folds, camera: Camera, ...canvas) {
+  var surface: HTMLCanvasElement? = none
+  var size = vec2(0.0, 0.0)
+
+  fn follow_size(canvas: HTMLCanvasElement) {
+    @surface = canvas
+    ResizeObserver(_ => {
+      bounds = canvas.get_bounding_client_rect()
+      @size = vec2(bounds.width, bounds.height)
+    }).observe(canvas)
+  }
+
+  task repaint {
+    restart on folds, camera, play.board, play.selected, @size
+
+    canvas = @surface else return
+    pen = blank_pen(canvas, @size.x, @size.y) else return
+    scene = Scene(folds, camera, @size)
+    paint.paint_shadow(pen, scene, (camera.tilt * 0.6).clamp(0.0, 0.35))
+    if folds == net.flat { paint.paint_threads(pen, scene, play.selected) }
+    paint.paint_scene(pen, scene, play.board, play.selected)
+  }
+
+  <canvas role="img" on.mount={follow_size(element)} ...></canvas>
+}
+
+// Setting the canvas's size wipes it. The pen then draws in CSS pixels, however dense the screen
+// is.
+fn blank_pen(canvas: HTMLCanvasElement, width: F64, height: F64) -> CanvasRenderingContext2D? {
+  density = window.device_pixel_ratio
+  canvas.width = (width * density).round().to_int_clamped()
+  canvas.height = (height * density).round().to_int_clamped()
+  pen = try canvas.get_context("2d")
+  pen.scale(density, density)
+  pen
+}
+
+pub fn face_under(event: PointerEvent, folds: Folds, camera: Camera) -> Face? {
+  Scene(folds, camera, vec2(event.width, event.height)).face_at(vec2(event.x, event.y))
+}
