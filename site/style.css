@@ -6,6 +6,7 @@
   --radius: 10px;
   --font-heading: "Iowan Old Style", "Palatino Linotype", Georgia, "Times New Roman", serif;
   --amber: #ffb627;
+  --pale-red: #ffa396;
   --night: #101a2e;
 }
 
@@ -32,7 +33,7 @@ h1 em {
   font-weight: 400;
 }
 
-main { display: grid }
+main { display: grid; grid-template-rows: 1fr auto }
 
 .flat-view { position: relative }
 
@@ -43,4 +44,18 @@ canvas {
   width: 100%;
   height: 100%;
   cursor: pointer;
+}
+
+/* A face's number. */
+.pentagon {
+  display: inline-grid;
+  flex: none;
+  place-items: center;
+  width: var(--size);
+  height: calc(var(--size) * 0.95);
+  padding-top: calc(var(--size) * 0.1);
+  clip-path: polygon(50% 0, 100% 38%, 81% 100%, 19% 100%, 0 38%);
+  background: var(--fill);
+  color: var(--night);
+  font: 700 calc(var(--size) * 0.47) / 1 var(--font-sans);
 }

@@ -1,26 +1,25 @@
 // Twelve Words Make a Ball: a crossword that folds up into a dodecahedron.
 import ./camera { overhead }
+import ./entry { Entry }
 import ./net { flat }
 import ./picture { Picture, face_under }
-import ./play
 
 view Page() {
-  <div class="page dark">
+  <div class="page dark" on.keydown={entry.catch_stray_letter(event)}>
     <header><h1>"Twelve Words " <em>"Make a Ball"</em></h1></header>
     <main>
       <FlatView/>
+      <Entry/>
     </main>
   </div>
 }
 
 view FlatView() {
-  <div class="flat-view">
-    <Picture
-      id="flat"
-      aria-label="The twelve faces, lying flat"
-      folds={flat}
-      camera={overhead}
-      on.click={if face_under(event, flat, overhead) is some(face) { play.select(face) }}
-    />
+  <div
+    class="flat-view"
+    role="presentation"
+    on.click={if face_under(event, flat, overhead) is some(face) { entry.pick(face, event) }}
+  >
+    <Picture id="flat" aria-label="The twelve faces, lying flat" folds={flat} camera={overhead}/>
   </div>
 }

@@ -3,7 +3,19 @@ import vectors { vec2 }
 import ./camera { Camera, overhead }
 import ./net { Folds, flat }
 import ./scene { Pixel, Scene }
-import ./shape { Face }
+import ./shape { Face, faces }
+
+pub const answers = [
+  "SPICE", "SCARF", "PROOF", "CRIME", "MAGIC", "NIECE", "TREAD", "ORDER", "CORAL", "AISLE", "REIGN",
+  "TEASE",
+]
+
+pub fn write(tab: BrowserTab, word: Str) {
+  tab.type("Word", word)
+  tab.press("enter")
+}
+
+pub fn text_of(tab: BrowserTab, selector: Str) -> Text { tab.texts(css(selector)).join(" | ") }
 
 // One of the page's canvases, with where things should be on it.
 pub data Drawing { tab: BrowserTab, target: Text, scene: Scene }
@@ -36,4 +48,8 @@ pub fn Drawing.tint(self, face: Face) -> Tint {
   if a < 255 { return :nothing }
   if not (r >= g >= b) { return :colored }
   if r - g > 80 { :red } else if r - b > 70 { :amber } else { :paper }
+}
+
+pub fn Drawing.faces_tinted(self, tint: Tint) -> List<Face> {
+  faces.filter(face => @tint(face) == tint)
 }

@@ -128,6 +128,7 @@ table bead_colors(origin: Origin) -> (Str, Str, Str) {
   :blank    => ("#f3efe6", "#9a937f", ink)
   :starting => ("#2c4a86", "#f3efe6", "white")
   :revealed => ("#7b3fb5", "#f3efe6", "white")
+  :drafted  => (highlight, ink, ink)
   :written  => ("white", ink, ink)
 }
 

@@ -21,14 +21,14 @@ pub view Picture(folds: Folds, camera: Camera, ...canvas) {
   }
 
   task repaint {
-    restart on folds, camera, play.board, play.selected, @size
+    restart on folds, camera, play.pictured_board, play.selected, @size
 
     canvas = @surface else return
     pen = blank_pen(canvas, @size.x, @size.y) else return
     scene = Scene(folds, camera, @size)
     paint.paint_shadow(pen, scene, (camera.tilt * 0.6).clamp(0.0, 0.35))
     if folds == net.flat { paint.paint_threads(pen, scene, play.selected) }
-    paint.paint_scene(pen, scene, play.board, play.selected)
+    paint.paint_scene(pen, scene, play.pictured_board, play.selected)
   }
 
   <canvas role="img" on.mount={follow_size(element)} ...></canvas>

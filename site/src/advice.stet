@@ -1,0 +1,71 @@
+// The sentence under the field, which says how things stand on the selected face.
+import ./board { Board }
+import ./draft { Draft }
+import ./game { Game }
+import ./ring { count_fitting }
+import ./shape { Face, neighbors, number_of, side_count }
+import ./words { listed_words, spell }
+
+pub data Advice { text: Text, is_warning: Bool = false }
+
+fn warning(text: Str) -> Advice { Advice { text, is_warning: true } }
+
+pub fn about_face(game: Game, board: Board, face: Face) -> Advice {
+  match board.statuses[face] {
+    :open => Advice { text: "{words_that_fit(game, face)}. Type one, and it finds its place." }
+    :impossible => {
+      written = neighbors(face).filter(other => game.written[other] is not none)
+      warning(
+        "No listed word fits, at any turn or in either direction. Rethink {name_faces(written, "or")}."
+      )
+    }
+    :finished(reading) => {
+      word = spell(reading.word)
+      blocked = board.impossible_neighbors(face)
+      if game.written[face] is none {
+        return Advice { text: "The letters here already spell {word}." }
+      }
+
+      if blocked.is_empty() {
+        return Advice { text: "{word} is written here. Type to replace it." }
+      }
+
+      warning("{word} fits here, but no word is left for {name_faces(blocked, "or")}.")
+    }
+  }
+}
+
+pub fn about_draft(game: Game, draft: Draft, face: Face) -> Advice {
+  typed = spell(draft.letters)
+  match draft.verdict(game, face) {
+    :too_short => Advice {
+      text: "{(side_count - draft.letters.size).with_noun("letter", "letters")} to go.",
+    }
+    :ready(_) => match draft.ways_on(game, face).size {
+      1 => Advice { text: "{typed} fits. Press Enter to write it." }
+      count => Advice {
+        text: "{typed} fits in {count} ways. Turn it, or press Enter for this one.",
+      }
+    }
+    :unlisted => warning("{typed} isn't in the word list.")
+    :clashes_with_given_letters =>
+      warning("{typed} doesn't fit the given letters, whichever way it's turned.")
+    :clashes_with_words(others) => warning("{typed} clashes with {name_faces(others, "and")}.")
+  }
+}
+
+pub fn words_that_fit(game: Game, face: Face) -> Text {
+  count = count_fitting(game.ring(face), listed_words)
+  if count == 1 { "1 listed word fits" } else { "{count.with_commas()} listed words fit" }
+}
+
+// Gives "face 2", "faces 2 and 5", "face 2, 5 or 6" and the like.
+fn name_faces(named: [Face], conjunction: Str) -> Text {
+  var numbers = named.sorted().map(face => "{number_of(face)}")
+  last = numbers.pop() else panic("there's a face to name")
+  if numbers.is_empty() { return "face {last}" }
+  "{if conjunction == "and" { "faces" } else { "face" }} {numbers.join(", ")} {conjunction} {last}"
+}
+
+expect name_faces([4, 1], "and") == "faces 2 and 5"
+expect name_faces([4, 1, 5], "or") == "face 2, 5 or 6"

@@ -1,0 +1,51 @@
+.entry {
+  display: grid;
+  gap: 0.6rem;
+  max-width: none;
+}
+
+h2 {
+  display: flex;
+  align-items: center;
+  gap: 0.7rem;
+  margin: 0;
+  font-size: clamp(1.15rem, 2.4vw, 1.6rem);
+  font-weight: 400;
+  line-height: 1.1;
+}
+
+.pentagon { --size: 2.5rem; --fill: var(--amber) }
+
+.controls {
+  display: flex;
+  flex-wrap: wrap;
+  gap: 0.5rem;
+}
+
+.controls > input, .controls > button { height: 3rem }
+.controls > button { padding-inline: 1.4rem }
+
+input {
+  flex: 1 1 9rem;
+  width: 9rem;
+  font-size: 1.6rem;
+  font-weight: 700;
+  letter-spacing: 0.35em;
+  text-align: center;
+}
+
+.tools {
+  display: flex;
+  flex: 1 0 auto;
+  align-items: center;
+  justify-content: space-around;
+}
+
+.tools button { padding-inline: 0.55rem }
+
+#advice {
+  margin: 0;
+  color: var(--muted-foreground);
+}
+
+#advice.is-warning { color: var(--pale-red) }

@@ -1,0 +1,89 @@
+// The selected face's clue, the field for its word, and the buttons that act on it.
+import icons { Icon }
+import ./advice { about_draft, about_face }
+import ./play
+import ./shape { Face, face_count, number_of }
+import ./words { letters_in, spell }
+
+// A finger doesn't move the focus, since a phone's keyboard would then cover the picture.
+pub fn pick(face: Face, event: PointerEvent) {
+  play.select(face)
+  if not event.touch { Window.focus("word") }
+}
+
+// A letter goes to the field, wherever the focus was when it was typed.
+pub fn catch_stray_letter(event: KeyEvent) {
+  if event.in_text_field or event.ctrl or event.meta or event.alt { return }
+  if event.key.size != 1 or letters_in(event.key).is_empty() { return }
+  event.prevent_default()
+  play.set_draft(spell(play.draft.letters) + event.key)
+  Window.focus("word")
+}
+
+fn press_in_field(event: KeyEvent) {
+  match event.key {
+    " " => play.turn()
+    "Escape" => play.set_draft("")
+    "ArrowDown" => play.select((play.selected + 1) % face_count)
+    "ArrowUp" => play.select((play.selected + face_count - 1) % face_count)
+    else => return
+  }
+
+  event.prevent_default()
+}
+
+pub view Entry() {
+  live number = number_of(play.selected)
+  live advice = if play.is_drafting {
+    about_draft(play.game, play.draft, play.selected)
+  } else {
+    about_face(play.game, play.board, play.selected)
+  }
+
+  <form
+    class="entry"
+    on.submit={
+      play.write_draft()
+      Window.focus("word")
+    }
+  >
+    <h2 id="clue">
+      <span class="pentagon">"{@number}"</span>
+      <span>{play.game.puzzle.clue(play.selected) else "Any word that fits"}</span>
+    </h2>
+    <div class="controls">
+      <input
+        id="word"
+        aria-label="Word"
+        aria-describedby="clue"
+        placeholder="·····"
+        autocomplete="off"
+        autocapitalize="characters"
+        spellcheck="false"
+        value={spell(play.draft.letters)}
+        on.input={play.set_draft(value)}
+        on.keydown={press_in_field(event)}
+      />
+      <button class="primary" disabled={not play.can_write}>"Write"</button>
+      <Tools/>
+    </div>
+    <p id="advice" role="status" class.is-warning={@advice.is_warning}>{@advice.text}</p>
+  </form>
+}
+
+view Tools() {
+  <div class="tools">
+    <button type="button" class="ghost" disabled={not play.can_turn} on.click={turn()}>
+      <Icon name={icons.refresh_cw}/>"Turn"
+    </button>
+    <button type="button" class="ghost" disabled={not play.can_erase} on.click={play.erase()}>
+      <Icon name={icons.eraser}/>"Erase"
+    </button>
+  </div>
+}
+
+// The focus goes back to a draft, so that Enter writes it and doesn't turn it again.
+fn turn() {
+  play.turn()
+  if play.is_drafting { Window.focus("word") }
+}

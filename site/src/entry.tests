@@ -1,0 +1,81 @@
+import test_tabs { open_tab }
+import ./page_helpers { flat_view, text_of, write }
+
+with test_tabs
+
+test "a word is typed and written, and the next face is selected" {
+  tab = open_tab("/")
+  expect text_of(tab, "#clue") == "1 Variety, to life"
+  expect text_of(tab, "#advice") == "95 listed words fit. Type one, and it finds its place."
+  tab.type("Word", "sp1i")
+  expect tab.value("Word") == "SPI" and text_of(tab, "#advice") == "2 letters to go."
+  expect tab.is_disabled("Write")
+  tab.type("Word", "spices")
+  expect text_of(tab, "#advice") == "SPICE fits. Press Enter to write it."
+  tab.click("Write")
+  expect text_of(tab, "#clue") == "2 Snowman's neckwear"
+  expect text_of(tab, "#advice").starts_with("34 listed words fit.")
+  expect tab.value("Word") == "" and tab.is_focused("Word")
+  expect flat_view(tab).faces_tinted(:colored) == [0]
+}
+
+test "a word that can't be written says why, and stays in the field" {
+  tab = open_tab("/")
+  write(tab, "spice")
+  for (word, reason) in [
+    ("SCAZZ", "SCAZZ isn't in the word list."),
+    ("SHORE", "SHORE doesn't fit the given letters, whichever way it's turned."),
+    ("CAMEL", "CAMEL clashes with face 1."),
+    ("SCAR", "1 letter to go."),
+  ] {
+    write(tab, word)
+    expect text_of(tab, "#advice") == reason and tab.value("Word") == word
+  }
+
+  tab.press("escape")
+  expect tab.value("Word") == "" and flat_view(tab).faces_tinted(:colored) == [0]
+}
+
+test "a word that leaves its neighbor impossible is flagged, until it's erased" {
+  tab = open_tab("/")
+  write(tab, "juice")
+  expect text_of(tab, "#advice") == "JUICE fits here, but no word is left for face 2."
+  expect flat_view(tab).faces_tinted(:red) == [1]
+  tab.press("down")
+  expect text_of(tab, "#advice")
+    == "No listed word fits, at any turn or in either direction. Rethink face 1."
+  expect tab.is_disabled("Erase")
+  tab.press("up")
+  tab.click("Erase")
+  expect flat_view(tab).faces_tinted(:paper).size == 11
+}
+
+test "a half-typed word doesn't follow the player to another face" {
+  tab = open_tab("/")
+  tab.type("Word", "spi")
+  tab.press("up")
+  expect text_of(tab, "#clue") == "12 Poke fun at" and tab.value("Word") == ""
+}
+
+test "typing starts a word, wherever the focus is" {
+  tab = open_tab("/")
+  tab.press("s")
+  tab.press("p")
+  expect tab.value("Word") == "SP"
+}
+
+// DELVE on face 8 gives face 3 an L in one direction, and a V in the other.
+test "a word is turned before it's written, and after" {
+  tab = open_tab("/")
+  flat_view(tab).click(7)
+  tab.type("Word", "delve")
+  expect text_of(tab, "#advice") == "DELVE fits in 2 ways. Turn it, or press Enter for this one."
+  tab.click("Turn")
+  tab.press("enter")
+  flat_view(tab).click(2)
+  expect text_of(tab, "#advice").starts_with("14 listed words fit.")
+  flat_view(tab).click(7)
+  tab.press("space")
+  flat_view(tab).click(2)
+  expect text_of(tab, "#advice").starts_with("10 listed words fit.")
+}
