@@ -33,9 +33,51 @@ h1 em {
   font-weight: 400;
 }
 
-main { display: grid; grid-template-rows: 1fr auto }
+main {
+  display: grid;
+  grid-template: minmax(0, 1fr) / minmax(0, 1fr) clamp(20rem, 34vw, 38rem);
+  gap: 1.25rem;
+}
 
-.flat-view { position: relative }
+.stage, aside {
+  display: grid;
+  grid-template: minmax(0, 1fr) auto / minmax(0, 1fr);
+  gap: 0.5rem;
+}
+
+.desk, aside {
+  border: 1px solid #ffffff1c;
+  border-radius: 16px;
+  background: #ffffff0a;
+}
+
+.desk {
+  justify-self: center;
+  width: min(100%, 52rem);
+  padding: 0.9rem 1.1rem;
+}
+
+aside { padding: 0.6rem }
+
+.flat-view, .folding-view { position: relative }
+
+.folding-view {
+  border-radius: 16px;
+  touch-action: none;
+  user-select: none;
+}
+
+.folding-view canvas { cursor: grab }
+.folding-view:active canvas { cursor: grabbing }
+
+.caption {
+  position: absolute;
+  inset: auto 0.5rem 0.1rem auto;
+  margin: 0;
+  color: var(--muted-foreground);
+  font: italic 1rem var(--font-heading);
+  pointer-events: none;
+}
 
 /* A canvas is out of the flow, so that the size of its bitmap can't change the layout. */
 canvas {

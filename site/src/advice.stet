@@ -12,7 +12,7 @@ fn warning(text: Str) -> Advice { Advice { text, is_warning: true } }
 
 pub fn about_face(game: Game, board: Board, face: Face) -> Advice {
   match board.statuses[face] {
-    :open => Advice { text: "{words_that_fit(game, face)}. Type one, and it finds its place." }
+    :open => Advice { text: "{words_that_fit(game, face)}. Type a word, and it finds its place." }
     :impossible => {
       written = neighbors(face).filter(other => game.written[other] is not none)
       warning(

@@ -1,6 +1,7 @@
 // Twelve Words Make a Ball: a crossword that folds up into a dodecahedron.
 import ./camera { overhead }
 import ./entry { Entry }
+import ./folding_view { FoldingView }
 import ./net { flat }
 import ./picture { Picture, face_under }
 
@@ -8,8 +9,13 @@ view Page() {
   <div class="page dark" on.keydown={entry.catch_stray_letter(event)}>
     <header><h1>"Twelve Words " <em>"Make a Ball"</em></h1></header>
     <main>
-      <FlatView/>
-      <Entry/>
+      <div class="stage">
+        <FoldingView/>
+        <div class="desk"><Entry/></div>
+      </div>
+      <aside>
+        <FlatView/>
+      </aside>
     </main>
   </div>
 }
@@ -21,5 +27,6 @@ view FlatView() {
     on.click={if face_under(event, flat, overhead) is some(face) { entry.pick(face, event) }}
   >
     <Picture id="flat" aria-label="The twelve faces, lying flat" folds={flat} camera={overhead}/>
+    <p class="caption">"The same ball, flat"</p>
   </div>
 }

@@ -8,7 +8,7 @@ pub data Camera { turn: F64, tilt: F64 }
 
 // At this turn the net is wider than it's tall, as most screens are.
 pub const overhead = Camera { turn: 0.3 * tau, tilt: pi / 2.0 }
-pub const seated = Camera { ..overhead, tilt: 0.95 }
+pub const seated = Camera { ..overhead, tilt: 1.05 }
 
 // In the result, x is to the right, y is up and z is toward the eye.
 pub fn Camera.see(self, point: Point) -> Point {
@@ -35,7 +35,7 @@ const search_step = tau / 18.0
 pub fn Camera.alternatives(self) -> List<Camera> {
   var cameras = List<Camera>()
   for steps in -9..9 {
-    for tilt in [-1.1, -0.6, -0.15, 0.3, 0.6, 0.95, 1.3] {
+    for tilt in [-1.1, -0.6, -0.15, 0.3, 0.55, 0.8, 1.05, 1.4] {
       cameras.push(Camera { turn: @turn + F64(steps) * search_step, tilt })
     }
   }

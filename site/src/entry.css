@@ -28,10 +28,17 @@ h2 {
 input {
   flex: 1 1 9rem;
   width: 9rem;
+  background: var(--night);
   font-size: 1.6rem;
   font-weight: 700;
   letter-spacing: 0.35em;
-  text-align: center;
+  padding-inline: 0.8rem 0;
+}
+
+input::placeholder {
+  font-size: 1.1rem;
+  font-weight: 400;
+  letter-spacing: normal;
 }
 
 .tools {

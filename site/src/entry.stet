@@ -56,7 +56,7 @@ pub view Entry() {
         id="word"
         aria-label="Word"
         aria-describedby="clue"
-        placeholder="·····"
+        placeholder="Five letters"
         autocomplete="off"
         autocapitalize="characters"
         spellcheck="false"

@@ -6,7 +6,7 @@ with test_tabs
 test "a word is typed and written, and the next face is selected" {
   tab = open_tab("/")
   expect text_of(tab, "#clue") == "1 Variety, to life"
-  expect text_of(tab, "#advice") == "95 listed words fit. Type one, and it finds its place."
+  expect text_of(tab, "#advice") == "95 listed words fit. Type a word, and it finds its place."
   tab.type("Word", "sp1i")
   expect tab.value("Word") == "SPI" and text_of(tab, "#advice") == "2 letters to go."
   expect tab.is_disabled("Write")

@@ -1,6 +1,7 @@
 // Paints a board on a canvas.
 import browser
 import math { tau }
+import vectors { vec2 }
 import ./board { Board, Origin }
 import ./net
 import ./ring { Status, Way }
@@ -29,7 +30,7 @@ pub fn paint_scene(pen: CanvasRenderingContext2D, scene: Scene, board: Board, se
 }
 
 // The shadows are one shape, so that they're no darker where they overlap.
-pub fn paint_shadow(pen: CanvasRenderingContext2D, scene: Scene, opacity: F64) {
+pub fn paint_shadow(pen: CanvasRenderingContext2D, scene: Scene, height: F64, opacity: F64) {
   pen.begin_path()
   for panel in scene.panels {
     corners = panel.shadow
@@ -37,7 +38,11 @@ pub fn paint_shadow(pen: CanvasRenderingContext2D, scene: Scene, opacity: F64) {
     trace_polygon(pen, if is_clockwise { corners } else { corners.reversed() })
   }
 
-  pen.fill_style = "rgb(3 8 20 / {opacity})"
+  // The shadow fades out before the bottom of the canvas can cut it off.
+  fading = pen.create_linear_gradient(0, height * 0.8, 0, height)
+  fading.add_color_stop(0, "rgb(3 8 20 / {opacity.to_fixed(3)})")
+  fading.add_color_stop(1, "rgb(3 8 20 / 0)")
+  pen.fill_style = fading
   pen.fill()
 }
 
@@ -91,8 +96,8 @@ fn paint_panel(pen: CanvasRenderingContext2D, panel: Panel, status: Status, is_s
 
 fn panel_color(panel: Panel, status: Status, is_selected: Bool) -> Text {
   (hue, saturation, lightness) = match status {
-    :open => if is_selected { (43, 100, 80.0) } else { (42, 32, 89.0) }
-    :finished(_) => (finished_hues[panel.face], 52, 71.0)
+    :open => if is_selected { (43, 100, 80.0) } else { (42, 26, 89.0) }
+    :finished(_) => (finished_hues[panel.face], 46, 72.0)
     :impossible => (4, 72, 56.0)
   }
 
@@ -134,14 +139,22 @@ table bead_colors(origin: Origin) -> (Str, Str, Str) {
 
 fn paint_bead(pen: CanvasRenderingContext2D, bead: Bead, board: Board, is_selected: Bool) {
   (bead_color, rim_color, letter_color) = bead_colors(board.origins[bead.edge])
+  pen.save()
+  pen.translate(bead.center.x, bead.center.y)
+  pen.rotate(bead.lean)
+  pen.scale(bead.squash, 1)
+  pen.rotate(-bead.lean)
   pen.begin_path()
-  pen.arc(bead.center.x, bead.center.y, bead.radius, 0, tau)
-  if is_selected { stroke(pen, highlight, bead.radius * 0.36) }
+  pen.arc(0, 0, bead.radius, 0, tau)
+  if is_selected { stroke(pen, highlight, bead.radius * 0.3) }
   pen.fill_style = bead_color
   pen.fill()
   stroke(pen, rim_color, max(bead.radius * 0.06, 1.0))
-  letter = board.letters[bead.edge] else return
-  paint_text(pen, spell([letter]), bead.center, bead.radius * 1.35, letter_color)
+  if board.letters[bead.edge] is some(letter) {
+    paint_text(pen, spell([letter]), vec2(0.0, 0.0), bead.radius * 1.4, letter_color)
+  }
+
+  pen.restore()
 }
 
 // Capitals and digits are about 0.72 of a font's size tall, which centers them better than the

@@ -26,7 +26,7 @@ pub view Picture(folds: Folds, camera: Camera, ...canvas) {
     canvas = @surface else return
     pen = blank_pen(canvas, @size.x, @size.y) else return
     scene = Scene(folds, camera, @size)
-    paint.paint_shadow(pen, scene, (camera.tilt * 0.6).clamp(0.0, 0.35))
+    paint.paint_shadow(pen, scene, @size.y, (camera.tilt * 0.6).clamp(0.0, 0.35))
     if folds == net.flat { paint.paint_threads(pen, scene, play.selected) }
     paint.paint_scene(pen, scene, play.pictured_board, play.selected)
   }

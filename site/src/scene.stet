@@ -3,12 +3,19 @@
 import vectors { Vec2, vec2, vec3 }
 import ./camera { Camera }
 import ./net { Folds, Placement, Point }
-import ./shape { Edge, Face, Side, edges_of, faces, side_count, sides }
+import ./shape { Edge, Face, Side, across, edges_of, faces, side_count, sides }
 
 pub type Pixel = Vec2<F64>
 
 // A letter is drawn on a bead. An edge has one on each of its faces, which merge as the faces meet.
-pub data Bead { edge: Edge, center: Pixel, radius: F64 }
+pub data Bead {
+  edge: Edge,
+  center: Pixel,
+  radius: F64,
+  // A bead is flat, so when it's tilted it looks narrower, by `squash`, in the direction of `lean`.
+  lean: F64,
+  squash: F64,
+}
 
 // A panel is a face as it appears on the canvas.
 pub data Panel {
@@ -30,13 +37,16 @@ pub data Panel {
 pub data Scene { panels: List<Panel> }
 
 const eye_distance = 16.0
-const bead_radius = 0.245
+const bead_radius = 0.225
 const loose_bead_inset = 0.13
 const margin = 0.3
 const toward_lamp = vec3(-0.36, 0.48, 0.8)
 
+// A tilted bead is drawn this much wider than it would really look, so that it's easier to read.
+const bead_legibility = 1.2
+
 // The closed ball fits in this at every turn, so its size doesn't change as it's turned.
-const least_extent = 3.7
+const least_extent = 3.5
 
 type Lens { camera: Camera, target: Point, scale: F64 = 1.0, origin: Pixel = vec2(0.0, 0.0) }
 
@@ -49,6 +59,12 @@ fn Lens.scale_at(self, point: Point) -> F64 {
 fn Lens.project(self, point: Point) -> Pixel {
   seen = @see(point)
   @origin + vec2(seen.x, -seen.y) * @scale_at(point)
+}
+
+fn Lens.toward_eye(self, point: Point) -> Point { vec3(0.0, 0.0, eye_distance) - @see(point) }
+
+fn Lens.facing(self, point: Point, normal: Point) -> F64 {
+  @camera.see(normal).dot(@toward_eye(point).normalize_or_zero()).abs()
 }
 
 // Returns the lens through which the model fills a canvas of this size.
@@ -95,8 +111,7 @@ fn panel_for(face: Face, placements: [Placement], lens: Lens) -> Panel {
   placement = placements[face]
   center = lens.project(placement.at)
   corners = sides.map(side => net.corner(placement, side))
-  toward_eye = vec3(0.0, 0.0, eye_distance) - lens.see(placement.at)
-  normal = lens.camera.see(net.inward(placement))
+  normal = net.inward(placement)
   Panel {
     face,
     center,
@@ -105,19 +120,29 @@ fn panel_for(face: Face, placements: [Placement], lens: Lens) -> Panel {
     beads: sides.map(side => bead_for(face, side, placements, lens)),
     x_axis: lens.project(placement.transform_point(vec3(1.0, 0.0, 0.0))) - center,
     y_axis: lens.project(placement.transform_point(vec3(0.0, 1.0, 0.0))) - center,
-    distance: toward_eye.length(),
-    facing: normal.dot(toward_eye.normalize_or_zero()).abs(),
-    light: normal.dot(toward_lamp).abs(),
+    distance: lens.toward_eye(placement.at).length(),
+    facing: lens.facing(placement.at, normal),
+    light: lens.camera.see(normal).dot(toward_lamp).abs(),
   }
 }
 
+// A loose bead lies on its own face. A merged one sits on the ridge, tilted halfway to the other
+// face.
 fn bead_for(face: Face, side: Side, placements: [Placement], lens: Lens) -> Bead {
+  claim result.edge == edges_of(face)[side]
+
   inset = min(net.gap(placements, face, side) / 2.0, loose_bead_inset)
   point = net.side_middle(placements[face], side, inset: inset)
+  own_normal = net.inward(placements[face])
+  other_normal = net.inward(placements[across(face, side).0])
+  normal = own_normal.mix(other_normal, 0.5 - 0.5 * inset / loose_bead_inset).normalize_or_zero()
+  seen_normal = lens.camera.see(normal)
   Bead {
     edge: edges_of(face)[side],
     center: lens.project(point),
     radius: bead_radius * lens.scale_at(point),
+    lean: (-seen_normal.y).atan2(seen_normal.x),
+    squash: (lens.facing(point, normal) * bead_legibility).clamp(0.05, 1.0),
   }
 }
 
@@ -131,7 +156,7 @@ fn Panel.covers(self, pixel: Pixel) -> Bool {
   on_left == 0 or on_left == side_count
 }
 
-fn Bead.covers(self, pixel: Pixel) -> Bool { (pixel - @center).length() <= @radius }
+fn Bead.covers(self, pixel: Pixel) -> Bool { (pixel - @center).length() <= @radius * @squash }
 
 pub fn Scene.face_at(self, pixel: Pixel) -> Face? {
   @panels.last_where(
@@ -150,7 +175,7 @@ fn Scene.count_hidden(self, face: Face) -> Int {
   own.beads.count(bead => nearer.any(panel => panel.covers(bead.center.mix(own.center, 0.1))))
 }
 
-const comfortable_facing = 0.75
+const comfortable_facing = 0.8
 
 // Returns a camera near this one from which the face is easy to read.
 pub fn camera_showing(face: Face, folds: Folds, from: Camera) -> Camera {
@@ -163,5 +188,6 @@ fn awkwardness(face: Face, folds: Folds, camera: Camera) -> F64 {
   scene = Scene(folds, camera, vec2(1.0, 1.0))
   slant = max(comfortable_facing - scene.panel_of(face).facing, 0.0)
   lowness = max(0.6 - camera.tilt, 0.0)
-  10.0 * F64(scene.count_hidden(face)) + 30.0 * slant + 3.0 * lowness
+  edge_on = scene.panels.count(panel => panel.facing < 0.2)
+  20.0 * F64(scene.count_hidden(face)) + 0.5 * F64(edge_on) + 30.0 * slant + 3.0 * lowness
 }

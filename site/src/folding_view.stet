@@ -1,0 +1,100 @@
+// The view in which the net folds up, and which the player can turn.
+import extra/gestures
+import ./camera { seated }
+import ./entry
+import ./motion
+import ./net { flat, folds_for }
+import ./picture { Picture, face_under }
+import ./play
+import ./scene { camera_showing }
+
+const radians_per_pixel = 0.008
+const radians_per_key = 0.35
+const coast_milliseconds = 220.0
+
+var progress = flat
+var camera = seated
+var camera_goal = seated
+var pointers = gestures.Pointers.new()
+var flick = gestures.Flick.new()
+
+live folds = motion.eased(@progress)
+live folds_goal = folds_for(play.board.finished_faces())
+
+task glide {
+  run while @progress != @folds_goal or @camera != @camera_goal
+
+  var last_frame = await Window.next_frame()
+  loop {
+    now = await Window.next_frame()
+    is_instant = Window.matches_media("(prefers-reduced-motion: reduce)")
+    seconds = if is_instant { 60.0 } else { (now - last_frame) / 1000.0 }
+    last_frame = now
+    @progress = motion.advance_folds(@progress, @folds_goal, seconds)
+    @camera = motion.advance_camera(@camera, @camera_goal, seconds)
+  }
+}
+
+task keep_selection_in_sight {
+  restart on play.selected, @folds_goal
+
+  @camera_goal = camera_showing(play.selected, @folds_goal, @camera_goal)
+}
+
+fn grab(event: PointerEvent) {
+  if event.button != 0 { return }
+  @pointers.press(event)
+  @flick = gestures.Flick.new()
+  @camera_goal = @camera
+}
+
+fn drag(event: PointerEvent) {
+  step = @pointers.move(event) else return
+  @flick.add(step, event.time_stamp)
+  @camera = @camera.moved(step.dx * radians_per_pixel, step.dy * radians_per_pixel)
+  @camera_goal = @camera
+}
+
+fn release(event: PointerEvent) {
+  if @pointers.lift(event) {
+    if face_under(event, @folds, @camera) is some(face) { entry.pick(face, event) }
+  } else if @flick.speed(event.time_stamp) is some((across, down)) {
+    reach = coast_milliseconds * radians_per_pixel
+    @camera_goal = @camera.moved(across * reach, down * reach)
+  }
+}
+
+fn turn_by_key(event: KeyEvent) {
+  (across, down) = match event.key {
+    "ArrowLeft" => (-1.0, 0.0)
+    "ArrowRight" => (1.0, 0.0)
+    "ArrowUp" => (0.0, -1.0)
+    "ArrowDown" => (0.0, 1.0)
+    else => return
+  }
+
+  event.prevent_default()
+  @camera_goal = @camera_goal.moved(across * radians_per_key, down * radians_per_key)
+}
+
+pub view FoldingView() {
+  <div
+    class="folding-view"
+    role="application"
+    tabindex="0"
+    aria-label="Turn the ball with the arrow keys"
+    on.pointerdown={grab(event)}
+    on.pointermove={drag(event)}
+    on.pointerup={release(event)}
+    on.pointercancel={@pointers.cancel(event)}
+    on.keydown={turn_by_key(event)}
+  >
+    <Picture
+      id="folding"
+      aria-label="The ball, with {@folds_goal.count(fold => fold > 0.0)} of its 11 hinges folded"
+      folds={@folds}
+      camera={@camera}
+    />
+    <p class="caption">"Drag to turn it"</p>
+  </div>
+}

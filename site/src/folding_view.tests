@@ -1,0 +1,60 @@
+import test_tabs { BrowserTab, css, open_tab, wait }
+import ./page_helpers { answers, drawing_of, flat_view, text_of, write }
+
+with test_tabs
+
+const stage = "Turn the ball with the arrow keys"
+
+test "finished neighbors fold up, and an erased word lays them flat again" {
+  tab = open_tab("/")
+  write(tab, answers[0])
+  expect tab.name_of(css("#folding")) == "The ball, with 0 of its 11 hinges folded"
+  write(tab, answers[1])
+  expect tab.name_of(css("#folding")) == "The ball, with 1 of its 11 hinges folded"
+  wait(3s)
+
+  // Face 7 hangs on face 2, and so has been lifted from where it lay.
+  folded = drawing_of(tab, "folding", folds_for([0, 1]), seated)
+  expect folded.faces_tinted(:colored) == [0, 1] and folded.faces_tinted(:nothing) == []
+  expect drawing_of(tab, "folding", flat, seated).faces_tinted(:nothing) != []
+
+  tab.press("up")
+  tab.click("Erase")
+  wait(3s)
+  unfolded = drawing_of(tab, "folding", flat, seated)
+  expect unfolded.faces_tinted(:colored) == [0] and unfolded.faces_tinted(:nothing) == []
+}
+
+test "a drag turns the model and selects nothing, and a click then finds the face where it is" {
+  tab = open_tab("/")
+  tab.point_at(stage, 300.0, 250.0)
+  tab.pointer_down()
+  tab.point_at(stage, 500.0, 280.0)
+  wait(1s)
+  tab.pointer_up()
+  expect text_of(tab, "#clue .pentagon") == "1"
+
+  turned = drawing_of(tab, "folding", flat, seated.moved(1.6, 0.24))
+  turned.click(11)
+  expect turned.faces_tinted(:amber) == [11] and flat_view(tab).faces_tinted(:amber) == [11]
+}
+
+test "a touch that's interrupted selects nothing, and the next tap works" {
+  tab = open_tab("/")
+  center = drawing_of(tab, "folding", flat, seated).scene.panel_of(4).center
+  tab.finger_down(stage, center.x, center.y)
+  tab.cancel_touch()
+  expect text_of(tab, "#clue .pentagon") == "1"
+  tab.finger_down(stage, center.x, center.y)
+  tab.finger_up()
+  expect text_of(tab, "#clue .pentagon") == "5" and not tab.is_focused("Word")
+}
+
+test "the arrow keys turn the model, at once if the player wants less motion" {
+  tab = open_tab("/")
+  tab.set_reduced_motion(true)
+  tab.press_in(stage, "left")
+  tab.press("left")
+  wait(100ms)
+  expect drawing_of(tab, "folding", flat, seated.moved(-0.7, 0.0)).faces_tinted(:paper).size == 11
+}
