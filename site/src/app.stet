@@ -1,5 +1,6 @@
 // Twelve Words Make a Ball: a crossword that folds up into a dodecahedron.
 import ./camera { overhead }
+import ./clue_list { ClueList }
 import ./entry { Entry }
 import ./folding_view { FoldingView }
 import ./net { flat }
@@ -15,6 +16,7 @@ view Page() {
       </div>
       <aside>
         <FlatView/>
+        <ClueList/>
       </aside>
     </main>
   </div>

@@ -14,7 +14,7 @@ const highlight = "#ffb627"
 const typeface = "ui-rounded, 'Avenir Next', 'Segoe UI', Helvetica, Arial, sans-serif"
 
 // None of these is near the red of an impossible face, or the amber of the selected one.
-const finished_hues = [172, 212, 138, 262, 192, 96, 286, 180, 226, 118, 246, 156]
+pub const finished_hues = [172, 212, 138, 262, 192, 96, 286, 180, 226, 118, 246, 156]
 
 pub fn paint_scene(pen: CanvasRenderingContext2D, scene: Scene, board: Board, selected: Face?) {
   pen.line_join = :round
