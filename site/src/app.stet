@@ -1,4 +1,5 @@
 // Twelve Words Make a Ball: a crossword that folds up into a dodecahedron.
+import widgets/toasts
 import ./camera { overhead }
 import ./clue_list { ClueList }
 import ./entry { Entry }
@@ -19,6 +20,7 @@ view Page() {
         <ClueList/>
       </aside>
     </main>
+    <toasts.ToastList/>
   </div>
 }
 

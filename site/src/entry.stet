@@ -79,6 +79,12 @@ view Tools() {
     <button type="button" class="ghost" disabled={not play.can_erase} on.click={play.erase()}>
       <Icon name={icons.eraser}/>"Erase"
     </button>
+    <button type="button" class="ghost" disabled={not play.can_undo} on.click={play.take_back()}>
+      <Icon name={icons.undo_2}/>"Undo"
+    </button>
+    <button type="button" class="ghost" disabled={not play.can_hint} on.click={play.take_hint()}>
+      <Icon name={icons.lightbulb}/>"Hint"
+    </button>
   </div>
 }
 

@@ -1,14 +1,20 @@
 // The game that's being played, and what the player can do to it.
+import extra/undo
+import widgets/toasts
 import ./board { Board }
 import ./draft { Draft, turned_word }
-import ./game { Game }
+import ./game { Game, Written }
 import ./puzzle { Puzzle, PuzzleId }
 import ./ring { Reading }
-import ./shape { Face }
+import ./shape { Face, faces }
+import ./words { spell }
 
 pub var game = Game(Puzzle(PuzzleId {}))
 pub var selected: Face = 0
 pub var draft = Draft {}
+
+// Only the words are kept, since a hint that has been seen can't be taken back.
+var history = undo.History<Written>.new()
 
 pub live board = Board(@game)
 pub live is_drafting = not @draft.letters.is_empty()
@@ -21,6 +27,9 @@ pub live pictured_board = if @is_drafting {
 
 pub live can_write = @draft.verdict(@game, @selected) is :ready(_)
 pub live can_erase = @is_drafting or @game.written[@selected] is not none
+
+pub live can_undo = @history.can_undo()
+pub live can_hint = @game.with_hint(@selected) is not none
 
 pub live can_turn = if @is_drafting {
   @draft.ways_on(@game, @selected).size > 1
@@ -55,11 +64,39 @@ pub fn turn() {
 }
 
 pub fn erase() {
-  if @is_drafting { @draft = Draft {} } else { change_to(@game.without_word(@selected)) }
+  if @is_drafting { @draft = Draft {} } else { make_move(@game.without_word(@selected)) }
+}
+
+pub fn take_back() {
+  var written = copy @game.written
+  if not @history.undo(edit written) { return }
+  if faces.first_where(face => written[face] != @game.written[face]) is some(changed) {
+    select(changed)
+  }
+
+  change_to(Game(@game.puzzle, @game.revealed_edges, written))
+}
+
+// The words from before a hint may clash with it, so Undo doesn't go back past one.
+pub fn take_hint() {
+  hinted = @game.with_hint(@selected) else return
+  for face in faces {
+    if @game.written[face] is some(reading) and hinted.written[face] is none {
+      toasts.show("{spell(reading.word)} clashed with the hint, and was erased.")
+    }
+  }
+
+  @history.clear()
+  change_to(hinted)
 }
 
 fn write(reading: Reading) {
-  change_to(@game.with_word(@selected, reading) else panic("the word was found to fit"))
+  make_move(@game.with_word(@selected, reading) else panic("the word was found to fit"))
+}
+
+fn make_move(take next: Game) {
+  if next.written != @game.written { @history.record(@game.written) }
+  change_to(next)
 }
 
 fn change_to(take next: Game) {
