@@ -22,8 +22,18 @@ body { background: var(--night) }
   background: radial-gradient(ellipse 55% 60% at 33% 42%, #27406a, var(--night));
 }
 
+.page > header, .ball-number {
+  display: flex;
+  align-items: center;
+}
+
+.page > header { flex-wrap: wrap; gap: 0.25rem 0.6rem }
+.ball-number { font-weight: 600; white-space: nowrap }
+
 h1 {
+  flex: 1;
   margin: 0;
+  white-space: nowrap;
   font-size: 1.75rem;
   font-weight: 600;
 }

@@ -1,5 +1,8 @@
 // Twelve Words Make a Ball: a crossword that folds up into a dodecahedron.
+import widgets/dialog
 import widgets/toasts
+import widgets/tooltips
+import ./ball_picker { BallPicker }
 import ./camera { overhead }
 import ./clue_list { ClueList }
 import ./entry { Entry }
@@ -9,7 +12,10 @@ import ./picture { Picture, face_under }
 
 view Page() {
   <div class="page dark" on.keydown={entry.catch_stray_letter(event)}>
-    <header><h1>"Twelve Words " <em>"Make a Ball"</em></h1></header>
+    <header>
+      <h1>"Twelve Words " <em>"Make a Ball"</em></h1>
+      <BallPicker/>
+    </header>
     <main>
       <div class="stage">
         <FoldingView/>
@@ -20,7 +26,9 @@ view Page() {
         <ClueList/>
       </aside>
     </main>
+    <dialog.ConfirmDialog/>
     <toasts.ToastList/>
+    <tooltips.Tooltips/>
   </div>
 }
 

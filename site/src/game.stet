@@ -57,6 +57,10 @@ pub fn Game.new(
 
 pub fn Game.ring(self, face: Face) -> Ring { ring_at(@letters, face) }
 
+pub fn Game.is_begun(self) -> Bool {
+  @written != nothing_written or not @revealed_edges.is_empty()
+}
+
 fn Game.add(edit self, face: Face, reading: Reading) -> Bool {
   claim result
     == (listed_words.has(reading.word) and fits(old @ring(face), reading.word, reading.way))

@@ -1,4 +1,6 @@
 // The game that's being played, and what the player can do to it.
+import router
+import storage
 import extra/undo
 import widgets/toasts
 import ./board { Board }
@@ -7,10 +9,13 @@ import ./game { Game, Written }
 import ./puzzle { Puzzle, PuzzleId }
 import ./ring { Reading }
 import ./shape { Face, faces }
+import ./shelf { Shelf }
 import ./words { spell }
 
-pub var game = Game(Puzzle(PuzzleId {}))
-pub var selected: Face = 0
+live shelf = storage.slot("shelf", Shelf {}, on.outside_change: follow_other_tab())
+
+pub var game = @shelf.value.resume(Puzzle(linked_puzzle() else @shelf.value.last_played))
+pub var selected = first_unfinished(@game)
 pub var draft = Draft {}
 
 // Only the words are kept, since a hint that has been seen can't be taken back.
@@ -35,6 +40,35 @@ pub live can_turn = if @is_drafting {
   @draft.ways_on(@game, @selected).size > 1
 } else {
   turned_word(@game, @selected) is not none
+}
+
+fn linked_puzzle() -> PuzzleId? {
+  PuzzleId.parse(try router.query("level"), try router.query("ball"))
+}
+
+fn first_unfinished(resumed: Game) -> Face {
+  faces.first_where(face => resumed.status(face) is not :finished(_)) else 0
+}
+
+pub fn open(id: PuzzleId) {
+  if id == @game.puzzle.id { return }
+  begin(@shelf.value.resume(Puzzle(id)))
+  router.replace("?level={id.level.name}&ball={id.number}")
+}
+
+pub fn start_over() { begin(Game(@game.puzzle)) }
+
+fn begin(take next: Game) {
+  @history.clear()
+  @selected = first_unfinished(next)
+  change_to(next)
+}
+
+fn follow_other_tab() {
+  latest = @shelf.value.resume(@game.puzzle)
+  if latest == @game { return }
+  @history.clear()
+  @game = latest
 }
 
 pub fn select(face: Face) {
@@ -100,6 +134,7 @@ fn make_move(take next: Game) {
 }
 
 fn change_to(take next: Game) {
+  @shelf.change(it => it.put(next))
   @game = next
   @draft = Draft {}
 }

@@ -21,6 +21,15 @@ pub type BallNumber = Int where 1 <= it <= last_ball_number
 pub data PuzzleId { level: Level = :gentle, number: BallNumber = 1 }
 PuzzleId is Json
 
+pub fn PuzzleId.parse(level: Str, number: Str) -> PuzzleId? {
+  PuzzleId { level: try Level.from_name(level), number: try BallNumber.of(try number.to_int()) }
+}
+
+// Returns none before the first ball and after the last.
+pub fn PuzzleId.stepped(self, step: i8) -> PuzzleId? {
+  PuzzleId { ..self, number: try BallNumber.of(@number + step) }
+}
+
 // A starting letter is only an edge's number, so it can't differ from the hidden ball's letter.
 pub type Puzzle {
   pub readonly id: PuzzleId,

@@ -1,4 +1,5 @@
 // How words go around one face.
+import json { Json }
 import ./shape { Side, side_count, sides }
 import ./words { Letter, Word }
 
@@ -7,6 +8,7 @@ pub type Ring = [Letter?; 5]
 
 // One of the ten ways to write a word: it starts at some side, and goes in one direction.
 pub data Way { start: Side, is_reversed: Bool = false }
+Way is Json
 
 pub const ways: [Way; 10] = [
   Way { start: 0 },
@@ -22,6 +24,7 @@ pub const ways: [Way; 10] = [
 ]
 
 pub data Reading { word: Word, way: Way }
+Reading is Json
 
 pub type Status = open | finished(Reading) | impossible
 

@@ -1,0 +1,80 @@
+import test_tabs { open_blank_tab, open_tab }
+import ./page_helpers { text_of, write }
+
+with test_tabs
+
+test "each ball keeps its own words and hints, even after a reload" {
+  tab = open_tab("/")
+  write(tab, "spice")
+  tab.click("Hint")
+  tab.click("Hint")
+  expect tab.is_disabled("Previous ball")
+  tab.type("Word", "pro")
+  tab.click("Next ball")
+  expect text_of(tab, "li .word") == "" and tab.value("Word") == ""
+  expect tab.address() == "/?level=gentle&ball=2"
+  tab.visit("/")
+  expect text_of(tab, "#ball-number") == "Ball 2"
+  tab.click("Previous ball")
+  expect text_of(tab, "li .word") == "SPICE | SCARF" and text_of(tab, "#clue .pentagon") == "3"
+}
+
+test "Undo doesn't reach from one ball into another" {
+  tab = open_tab("/")
+  write(tab, "spice")
+  tab.click("Gentle")
+  expect tab.is_enabled("Undo")
+  tab.click("Tricky")
+  expect tab.is_disabled("Undo")
+}
+
+test "a link opens its ball, and a broken link opens the first" {
+  tab = open_tab("/?level=impossible&ball=0")
+  expect text_of(tab, "[aria-pressed=true], #ball-number") == "Gentle | Ball 1"
+  tab.visit("/?level=clueless&ball=9999")
+  expect text_of(tab, "[aria-pressed=true], #ball-number") == "Clueless | Ball 9999"
+  expect text_of(tab, "#clue") == "1 Any word that fits" and tab.is_disabled("Next ball")
+}
+
+test "starting over asks first" {
+  tab = open_tab("/")
+  write(tab, "spice")
+  tab.click("Start over")
+  tab.click("Cancel")
+  expect text_of(tab, "li .word") == "SPICE"
+  tab.click("Start over")
+  tab.click("Erase them")
+  expect tab.is_disabled("Undo")
+  tab.reload()
+  expect text_of(tab, "li .word") == "" and tab.is_disabled("Start over")
+}
+
+test "two tabs can play one ball, and neither undoes the other's words" {
+  first = open_tab("/")
+  second = open_tab("/")
+  write(first, "spice")
+  second.press_in("Word", "down")
+  write(second, "scarf")
+  expect text_of(first, "li .word") == "SPICE | SCARF" and first.is_disabled("Undo")
+}
+
+test "a saved word that isn't listed is dropped" {
+  tab = open_tab("/")
+  write(tab, "spice")
+  write(tab, "scarf")
+  saved = tab.stored(:local, "shelf") else panic("the game was saved")
+
+  // The letters are saved as numbers, and this turns SPICE into SQICE.
+  tab.store(:local, "shelf", saved.replace("83,80,73", "83,81,73"))
+  expect text_of(tab, "li .word") == "SCARF"
+}
+
+test "the game can be played when nothing can be read or saved" {
+  tab = open_blank_tab()
+  tab.store(:local, "shelf", "nonsense")
+  tab.visit("/")
+  tab.set_storage_full(true)
+  write(tab, "spice")
+  write(tab, "scarf")
+  expect text_of(tab, "li .word") == "SPICE | SCARF"
+}
