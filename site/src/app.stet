@@ -6,9 +6,11 @@ import ./ball_picker { BallPicker }
 import ./camera { overhead }
 import ./clue_list { ClueList }
 import ./entry { Entry }
+import ./finale { Finale }
 import ./folding_view { FoldingView }
 import ./net { flat }
 import ./picture { Picture, face_under }
+import ./play
 
 view Page() {
   <div class="page dark" on.keydown={entry.catch_stray_letter(event)}>
@@ -19,7 +21,9 @@ view Page() {
     <main>
       <div class="stage">
         <FoldingView/>
-        <div class="desk"><Entry/></div>
+        <div class="desk">
+          if play.is_closed { <Finale/> } else { <Entry/> }
+        </div>
       </div>
       <aside>
         <FlatView/>

@@ -3,8 +3,9 @@
 import ./ball { Letters }
 import ./draft { Draft }
 import ./game { Game }
-import ./ring { Status }
+import ./ring { Status, reads_as }
 import ./shape { Edge, Face, edge_count, edges_of, face_count, faces, neighbors }
+import ./words { listed_words }
 
 // Where an edge's letter came from.
 pub type Origin = blank | starting | revealed | written | drafted
@@ -15,6 +16,11 @@ pub fn Board.new(game: Game) -> Board {
   claim result.letters == game.letters
   claim result.statuses.size == faces.size
   claim every face: Face { result.statuses[face] == game.status(face) }
+
+  // The ball closes exactly when all twelve faces read as listed words.
+  claim result.is_closed() == every face: Face {
+    any word in listed_words { reads_as(game.ring(face), word) }
+  }
 
   Board {
     letters: game.letters,
@@ -41,6 +47,8 @@ fn origin_of(game: Game, edge: Edge) -> Origin {
   if game.revealed_edges.has(edge) { return :revealed }
   if game.letters[edge] is none { :blank } else { :written }
 }
+
+pub fn Board.is_closed(self) -> Bool { @statuses.all(status => status is :finished(_)) }
 
 pub fn Board.finished_faces(self) -> List<Face> {
   faces.filter(face => @statuses[face] is :finished(_))

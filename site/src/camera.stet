@@ -9,6 +9,7 @@ pub data Camera { turn: F64, tilt: F64 }
 // At this turn the net is wider than it's tall, as most screens are.
 pub const overhead = Camera { turn: 0.3 * tau, tilt: pi / 2.0 }
 pub const seated = Camera { ..overhead, tilt: 1.05 }
+pub const admiring_tilt = 0.45
 
 // In the result, x is to the right, y is up and z is toward the eye.
 pub fn Camera.see(self, point: Point) -> Point {
@@ -23,6 +24,11 @@ pub fn Camera.see(self, point: Point) -> Point {
 
 pub fn Camera.moved(self, turn: F64, tilt: F64) -> Camera {
   Camera { turn: @turn + turn, tilt: (@tilt + tilt).clamp(-pi / 2.0, pi / 2.0) }
+}
+
+// The same view, give or take whole turns, so that it's reached the short way around.
+pub fn Camera.nearest_to(self, other: Camera) -> Camera {
+  @moved(((other.turn - @turn) / tau).round() * tau, 0.0)
 }
 
 pub fn Camera.distance_to(self, other: Camera) -> F64 {

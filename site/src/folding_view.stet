@@ -1,7 +1,8 @@
 // The view in which the net folds up, and which the player can turn.
 import extra/gestures
-import ./camera { seated }
+import ./camera { admiring_tilt, seated }
 import ./entry
+import ./finale { Confetti }
 import ./motion
 import ./net { flat, folds_for }
 import ./picture { Picture, face_under }
@@ -10,39 +11,67 @@ import ./scene { camera_showing }
 
 const radians_per_pixel = 0.008
 const radians_per_key = 0.35
+const spin_radians_per_second = 0.45
 const coast_milliseconds = 220.0
 
 var progress = flat
 var camera = seated
 var camera_goal = seated
+var is_spinning = false
 var pointers = gestures.Pointers.new()
 var flick = gestures.Flick.new()
 
 live folds = motion.eased(@progress)
 live folds_goal = folds_for(play.board.finished_faces())
 
+fn wants_less_motion() -> Bool { Window.matches_media("(prefers-reduced-motion: reduce)") }
+
 task glide {
-  run while @progress != @folds_goal or @camera != @camera_goal
+  run while @progress != @folds_goal or @camera != @camera_goal or @is_spinning
 
   var last_frame = await Window.next_frame()
   loop {
     now = await Window.next_frame()
-    is_instant = Window.matches_media("(prefers-reduced-motion: reduce)")
-    seconds = if is_instant { 60.0 } else { (now - last_frame) / 1000.0 }
+
+    // A hidden tab gets no frames, so a long gap counts as a short one.
+    advance(min(now - last_frame, 100.0) / 1000.0)
     last_frame = now
-    @progress = motion.advance_folds(@progress, @folds_goal, seconds)
-    @camera = motion.advance_camera(@camera, @camera_goal, seconds)
   }
 }
 
-task keep_selection_in_sight {
+fn advance(seconds: F64) {
+  if wants_less_motion() {
+    (@progress, @camera, @is_spinning) = (@folds_goal, @camera_goal, false)
+    return
+  }
+
+  if @is_spinning {
+    @camera_goal = @camera_goal.moved(spin_radians_per_second * seconds, 0.0)
+  }
+
+  @progress = motion.advance_folds(@progress, @folds_goal, seconds)
+  @camera = motion.advance_camera(@camera, @camera_goal, seconds)
+}
+
+// A ball that's closing spins until it's touched, and one that's unfolding turns back to match the
+// flat view. Otherwise the camera moves only as far as it must to show the selected face.
+task aim_camera {
   restart on play.selected, @folds_goal
 
-  @camera_goal = camera_showing(play.selected, @folds_goal, @camera_goal)
+  is_changing_shape = @progress != @folds_goal
+  @is_spinning = play.is_closed and is_changing_shape
+  if @is_spinning {
+    @camera_goal.tilt = admiring_tilt
+  } else if is_changing_shape and @folds_goal == flat {
+    @camera_goal = seated.nearest_to(@camera)
+  } else {
+    @camera_goal = camera_showing(play.selected, @folds_goal, @camera_goal)
+  }
 }
 
 fn grab(event: PointerEvent) {
   if event.button != 0 { return }
+  @is_spinning = false
   @pointers.press(event)
   @flick = gestures.Flick.new()
   @camera_goal = @camera
@@ -74,6 +103,7 @@ fn turn_by_key(event: KeyEvent) {
   }
 
   event.prevent_default()
+  @is_spinning = false
   @camera_goal = @camera_goal.moved(across * radians_per_key, down * radians_per_key)
 }
 
@@ -89,6 +119,7 @@ pub view FoldingView() {
     on.pointercancel={@pointers.cancel(event)}
     on.keydown={turn_by_key(event)}
   >
+    if play.is_closed { <Confetti/> }
     <Picture
       id="folding"
       aria-label="The ball, with {@folds_goal.count(fold => fold > 0.0)} of its 11 hinges folded"

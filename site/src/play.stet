@@ -22,7 +22,8 @@ pub var draft = Draft {}
 var history = undo.History<Written>.new()
 
 pub live board = Board(@game)
-pub live is_drafting = not @draft.letters.is_empty()
+pub live is_closed = @board.is_closed()
+pub live is_drafting = not @draft.letters.is_empty() and not @is_closed
 
 pub live pictured_board = if @is_drafting {
   Board.with_draft(@game, @selected, @draft)
@@ -42,6 +43,8 @@ pub live can_turn = if @is_drafting {
   turned_word(@game, @selected) is not none
 }
 
+pub fn link_to(id: PuzzleId) -> Href { "?level={id.level.name}&ball={id.number}" }
+
 fn linked_puzzle() -> PuzzleId? {
   PuzzleId.parse(try router.query("level"), try router.query("ball"))
 }
@@ -53,7 +56,7 @@ fn first_unfinished(resumed: Game) -> Face {
 pub fn open(id: PuzzleId) {
   if id == @game.puzzle.id { return }
   begin(@shelf.value.resume(Puzzle(id)))
-  router.replace("?level={id.level.name}&ball={id.number}")
+  router.replace(link_to(id))
 }
 
 pub fn start_over() { begin(Game(@game.puzzle)) }

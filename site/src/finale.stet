@@ -1,0 +1,52 @@
+// What the player sees once the ball is closed.
+import browser
+import icons { Icon }
+import widgets/toasts
+import ./paint { finished_hues }
+import ./play
+import ./shape { face_count }
+import ./words { spell }
+
+pub view Finale() {
+  live id = play.game.puzzle.id
+
+  <section class="finale">
+    <div role="status">
+      <h2>"Twelve words. You made a ball!"</h2>
+      <p>"{summary()}."</p>
+    </div>
+    <div class="row">
+      <button on.click={await copy_link()}><Icon name={icons.link}/>"Challenge a friend"</button>
+      if @id.stepped(1) is some(next) {
+        <button class="primary" on.click={play.open(next)}>"Make another"</button>
+      }
+    </div>
+  </section>
+}
+
+fn summary() -> Text {
+  id = play.game.puzzle.id
+  hints = play.game.revealed_edges.size
+  help = if hints == 0 { "no hints" } else { hints.with_noun("hint", "hints") }
+  "{id.level.label} ball {id.number}, closed with {help}"
+}
+
+fn copy_link() {
+  link = "{window.location.origin}{window.location.pathname}{play.link_to(play.game.puzzle.id)}"
+  if await Clipboard.write("Twelve Words Make a Ball. {summary()}: {link}") {
+    toasts.show("A link to this ball has been copied.", kind: :success)
+  } else {
+    toasts.show("This browser wouldn't copy the link, which is {link}", kind: :error, duration: 0s)
+  }
+}
+
+// The ball's own thirty letters fly out from behind it as the lid shuts.
+pub view Confetti() {
+  <div class="confetti" aria-hidden="true">
+    for edge, letter in play.game.letters.filter_map(letter => letter) key edge {
+      <span style.--index={edge} style.--hue={finished_hues[edge % face_count]}>
+        {spell([letter])}
+      </span>
+    }
+  </div>
+}
