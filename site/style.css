@@ -10,7 +10,16 @@
   --night: #101a2e;
 }
 
-body { background: var(--night) }
+/* The page is always dark, and its panels are blue where the palette's would be gray. */
+:root, .dark {
+  --background: var(--night);
+  --card: #1a2742;
+  --popover: #1a2742;
+  --secondary: #283859;
+  --muted: #283859;
+  --accent: #283859;
+  --muted-foreground: #aab6cc;
+}
 
 .page {
   display: grid;
@@ -22,16 +31,19 @@ body { background: var(--night) }
   background: radial-gradient(ellipse 55% 60% at 33% 42%, #27406a, var(--night));
 }
 
-.page > header, .ball-number {
+.page > header, .ball-picker, .ball-number {
   display: flex;
   align-items: center;
 }
 
 .page > header { flex-wrap: wrap; gap: 0.25rem 0.6rem }
 .ball-number { font-weight: 600; white-space: nowrap }
+.ball-picker { gap: 0.6rem }
+
+hgroup { flex: 1 }
+hgroup p { margin: 0; color: var(--muted-foreground) }
 
 h1 {
-  flex: 1;
   margin: 0;
   white-space: nowrap;
   font-size: 1.75rem;
@@ -110,4 +122,22 @@ canvas {
   background: var(--fill);
   color: var(--night);
   font: 700 calc(var(--size) * 0.47) / 1 var(--font-sans);
+}
+
+/* On a narrow screen the page scrolls, with the flat view and the clues below the field. */
+@media (max-width: 52rem) {
+  .page {
+    height: auto;
+    padding: 0.6rem 0.6rem 1rem;
+    background: radial-gradient(ellipse 90% 20rem at 50% 18rem, #27406a, var(--night));
+  }
+
+  h1 { font-size: clamp(1.2rem, 6vw, 1.75rem) }
+  hgroup p { font-size: 0.8rem }
+  .ball-picker { order: 1; flex-wrap: wrap; justify-content: space-between; gap: 0; width: 100% }
+  main { grid-template: auto auto / minmax(0, 1fr); gap: 0.6rem }
+  .folding-view { height: min(88vw, 48svh) }
+  .flat-view { height: min(80vw, 28rem) }
+  .desk { padding: 0.7rem }
+  .caption { font-size: 0.85rem }
 }

@@ -8,6 +8,7 @@ import ./clue_list { ClueList }
 import ./entry { Entry }
 import ./finale { Finale }
 import ./folding_view { FoldingView }
+import ./help { HelpButton }
 import ./net { flat }
 import ./picture { Picture, face_under }
 import ./play
@@ -15,8 +16,12 @@ import ./play
 view Page() {
   <div class="page dark" on.keydown={entry.catch_stray_letter(event)}>
     <header>
-      <h1>"Twelve Words " <em>"Make a Ball"</em></h1>
-      <BallPicker/>
+      <hgroup>
+        <h1>"Twelve Words " <em>"Make a Ball"</em></h1>
+        <p>"Write a word around each pentagon, and they fold up."</p>
+      </hgroup>
+      <div class="ball-picker"><BallPicker/></div>
+      <HelpButton/>
     </header>
     <main>
       <div class="stage">

@@ -29,26 +29,27 @@ input {
   flex: 1 1 9rem;
   width: 9rem;
   background: var(--night);
-  font-size: 1.6rem;
+  font-size: 1.4rem;
   font-weight: 700;
   letter-spacing: 0.35em;
   padding-inline: 0.8rem 0;
 }
 
 input::placeholder {
-  font-size: 1.1rem;
+  opacity: 0.75;
   font-weight: 400;
   letter-spacing: normal;
 }
 
 .tools {
   display: flex;
-  flex: 1 0 auto;
+  flex: 1 1 auto;
+  flex-wrap: wrap;
   align-items: center;
   justify-content: space-around;
 }
 
-.tools button { padding-inline: 0.55rem }
+.tools button { gap: 0.3rem; padding-inline: min(0.55rem, 1.3vw) }
 
 #advice {
   margin: 0;

@@ -1,0 +1,55 @@
+// How to play.
+import icons { Icon }
+import widgets/dialog
+import widgets/shortcuts { KeyCaps }
+import ./words { listed_words }
+
+pub view HelpButton() {
+  var is_open = false
+
+  <button class="ghost help" aria-label="How to play" on.click={@is_open = true}>
+    <Icon name={icons.circle_question_mark}/>
+    <span>"How to play"</span>
+  </button>
+  if @is_open {
+    <dialog.Dialog aria-label="The rules" on.close={@is_open = false}>
+      <h2 tabindex="-1" autofocus>"A crossword that curls up"</h2>
+      <Rules/>
+      <Keys/>
+      <button class="primary" on.click={@is_open = false}>"Play"</button>
+    </dialog.Dialog>
+  }
+}
+
+view Rules() {
+  <ul>
+    <li>
+      <b>"Each pentagon holds a five-letter word,"</b>
+      " one letter to an edge. It may start at any edge and run either way. Pick a face and type: "
+      "the word finds its place, and Turn tries any other place that it fits."
+    </li>
+    <li>
+      <b>"Each letter belongs to two faces,"</b>
+      " which may lie far apart for now. Dotted threads lead to the edges that yours will meet. "
+      "When the faces on both sides of a hinge are finished, it folds up."
+    </li>
+    <li>
+      <b>"The blue letters come from a completed ball,"</b>
+      " and the clues lead to its words. But any of the {listed_words.size.with_commas()} listed words counts. "
+      "Hint reveals another of that ball's letters, in purple."
+    </li>
+    <li>
+      <b>"A red face is impossible."</b>
+      " No listed word fits it, so one of its neighbors has to change."
+    </li>
+  </ul>
+}
+
+view Keys() {
+  <p class="keys muted">
+    <span><KeyCaps keys="enter"/>" writes"</span>
+    <span><KeyCaps keys="space"/>" turns"</span>
+    <span><KeyCaps keys="escape"/>" clears"</span>
+    <span><KeyCaps keys="up"/>" "<KeyCaps keys="down"/>" change face"</span>
+  </p>
+}
