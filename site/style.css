@@ -10,8 +10,10 @@
   --night: #101a2e;
 }
 
+html, body { background: var(--night) }
+
 /* The page is always dark, and its panels are blue where the palette's would be gray. */
-:root, .dark {
+.dark {
   --background: var(--night);
   --card: #1a2742;
   --popover: #1a2742;

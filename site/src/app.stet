@@ -47,7 +47,13 @@ view FlatView() {
     role="presentation"
     on.click={if face_under(event, flat, overhead) is some(face) { entry.pick(face, event) }}
   >
-    <Picture id="flat" aria-label="The twelve faces, lying flat" folds={flat} camera={overhead}/>
+    <Picture
+      id="flat"
+      aria-label="The twelve faces, lying flat"
+      folds={flat}
+      camera={overhead}
+      selected={play.selected}
+    />
     <p class="caption">"The same ball, flat"</p>
   </div>
 }

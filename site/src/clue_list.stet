@@ -1,5 +1,6 @@
 // The list of faces, with each one's clue and word. It also tells a screen reader what's drawn.
 import ./advice { words_that_fit }
+import ./entry
 import ./paint { finished_hues }
 import ./play
 import ./ring { Ring }
@@ -23,7 +24,7 @@ view ClueRow(face: Face) {
     aria-description={read_out(play.game.ring(face))}
     on.click={
       play.select(face)
-      Window.focus("word")
+      entry.focus_field()
     }
   >
     <span

@@ -5,19 +5,24 @@ import ./play
 import ./shape { Face, face_count, number_of }
 import ./words { letters_in, spell }
 
+// A closed ball has no field.
+pub fn focus_field() {
+  if not play.is_closed { Window.focus("word") }
+}
+
 // A finger doesn't move the focus, since a phone's keyboard would then cover the picture.
 pub fn pick(face: Face, event: PointerEvent) {
   play.select(face)
-  if not event.touch { Window.focus("word") }
+  if not event.touch { focus_field() }
 }
 
 // A letter goes to the field, wherever the focus was when it was typed.
 pub fn catch_stray_letter(event: KeyEvent) {
-  if event.in_text_field or event.ctrl or event.meta or event.alt { return }
+  if play.is_closed or event.in_text_field or event.ctrl or event.meta or event.alt { return }
   if event.key.size != 1 or letters_in(event.key).is_empty() { return }
   event.prevent_default()
   play.set_draft(spell(play.draft.letters) + event.key)
-  Window.focus("word")
+  focus_field()
 }
 
 fn press_in_field(event: KeyEvent) {
@@ -44,7 +49,7 @@ pub view Entry() {
     class="entry"
     on.submit={
       play.write_draft()
-      Window.focus("word")
+      focus_field()
     }
   >
     <h2 id="clue">
@@ -91,5 +96,5 @@ view Tools() {
 // The focus goes back to a draft, so that Enter writes it and doesn't turn it again.
 fn turn() {
   play.turn()
-  if play.is_drafting { Window.focus("word") }
+  if play.is_drafting { focus_field() }
 }

@@ -21,7 +21,7 @@ p { margin: 0.3rem 0 0 }
   inset: 0;
   overflow: hidden;
   container-type: size;
-  background: radial-gradient(closest-side, #ffd98a55, transparent);
+  background: radial-gradient(closest-side, #8fc2ff66, transparent);
   animation: glow 1.5s 1.6s both;
 }
 

@@ -125,6 +125,7 @@ pub view FoldingView() {
       aria-label="The ball, with {@folds_goal.count(fold => fold > 0.0)} of its 11 hinges folded"
       folds={@folds}
       camera={@camera}
+      selected={if @is_spinning { none } else { play.selected }}
     />
     <p class="caption">"Drag to turn it"</p>
   </div>

@@ -8,7 +8,7 @@ import ./play
 import ./scene { Scene }
 import ./shape { Face }
 
-pub view Picture(folds: Folds, camera: Camera, ...canvas) {
+pub view Picture(folds: Folds, camera: Camera, selected: Face?, ...canvas) {
   var surface: HTMLCanvasElement? = none
   var size = vec2(0.0, 0.0)
 
@@ -21,14 +21,14 @@ pub view Picture(folds: Folds, camera: Camera, ...canvas) {
   }
 
   task repaint {
-    restart on folds, camera, play.pictured_board, play.selected, @size
+    restart on folds, camera, play.pictured_board, selected, @size
 
     canvas = @surface else return
     pen = blank_pen(canvas, @size.x, @size.y) else return
     scene = Scene(folds, camera, @size)
     paint.paint_shadow(pen, scene, @size.y, (camera.tilt * 0.6).clamp(0.0, 0.35))
-    if folds == net.flat { paint.paint_threads(pen, scene, play.selected) }
-    paint.paint_scene(pen, scene, play.pictured_board, play.selected)
+    if folds == net.flat and selected is some(face) { paint.paint_threads(pen, scene, face) }
+    paint.paint_scene(pen, scene, play.pictured_board, selected)
   }
 
   <canvas role="img" on.mount={follow_size(element)} ...></canvas>
