@@ -30,3 +30,8 @@ test "the page fits phones, tablets and laptops, with the field on the first scr
   field = tab.bounding_box("Word")
   expect not tab.overflows_horizontally(css("html")) and field.y + field.height < F64(height)
 }
+
+test "nothing that a player does makes the page panic" {
+  set_time_limit(120s)
+  open_tab("/").run_random_steps(80)
+}
