@@ -1,4 +1,4 @@
-import test_tabs { BrowserTab, css, open_tab, wait }
+import test_tabs { BrowserTab, TestColor, css, open_tab, wait }
 import ./page_helpers { answers, drawing_of, flat_view, text_of, write }
 
 with test_tabs
@@ -57,4 +57,49 @@ test "the arrow keys turn the model, at once if the player wants less motion" {
   tab.press("left")
   wait(100ms)
   expect drawing_of(tab, "folding", flat, seated.moved(-0.7, 0.0)).faces_tinted(:paper).size == 11
+}
+
+// The colors along a line across the middle of the canvas.
+fn glimpse(tab: BrowserTab) -> List<TestColor> {
+  box = tab.bounding_box(css("#folding"))
+  List.filled_by(
+    9,
+    step => tab.color_at(css("#folding"), box.width / 2.0 + 30.0 * F64(step - 4), box.height / 2.0),
+  )
+}
+
+fn open_closed_ball() -> BrowserTab {
+  tab = open_tab("/")
+  tab.set_frame_rate(10)
+  for answer in answers[..10] { write(tab, answer) }
+  wait(4s)
+  tab
+}
+
+test "the closed ball spins until it's touched, and the next one lies as the first did" {
+  tab = open_closed_ball()
+  spinning = glimpse(tab)
+  wait(1s)
+  expect glimpse(tab) != spinning
+  tab.finger_down(stage, 5.0, 50.0)
+  tab.finger_up()
+  still = glimpse(tab)
+  wait(1s)
+  expect glimpse(tab) == still
+
+  tab.click("Make another")
+  wait(4s)
+  expect drawing_of(tab, "folding", flat, seated).faces_tinted(:paper).size == 11
+}
+
+test "picking a clue turns the ball to show its face, even the one underneath" {
+  tab = open_closed_ball()
+  tab.click(css("li button", showing: "SPICE"))
+  wait(4s)
+
+  // A click just below the middle would select another face, if another were there.
+  box = tab.bounding_box(stage)
+  tab.finger_down(stage, box.width / 2.0, box.height * 0.6)
+  tab.finger_up()
+  expect text_of(tab, "[aria-current=true] .word") == "SPICE"
 }

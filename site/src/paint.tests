@@ -94,3 +94,29 @@ test "the arrow has a dot at the word's first letter, and a gap after its last" 
   expect is_inked(drawing, 0, F64(start), 0.27) and is_inked(drawing, 0, F64(start), 0.2)
   expect sides.filter(side => not is_inked(drawing, 0, F64(side) + 0.5, 0.235)) == [gap]
 }
+
+fn is_amber(color: TestColor) -> Bool { color.a > 100 and color.r > 200 and color.b < 110 }
+
+test "a selected face's letters are ringed on its neighbors too, however far away they lie" {
+  drawing = flat_view(open_large())
+  drawing.click(9)
+  ringed = drawing.scene.panels.filter(
+    panel => panel.beads.any(
+      bead => is_amber(drawing.color_at(bead.center + vec2(bead.radius * 1.09, 0.0)))
+    )
+  )
+  expect ringed.map(panel => panel.face).sorted() == [3, 4, 8, 9, 10, 11]
+}
+
+// Edge 28 is side 3 of face 10 and side 1 of the lid, and its thread crosses open table.
+test "a thread joins a letter to its distant twin" {
+  drawing = flat_view(open_large())
+  (near, far) = (drawing.scene.panel_of(9), drawing.scene.panel_of(11))
+  (from, to) = (near.beads[3].center, far.beads[1].center)
+  outward = (from - near.center).normalize_or_zero() + (to - far.center).normalize_or_zero()
+  middle = from.mix(to, 0.5) + outward * ((to - from).length() * 0.3 * 3.0 / 8.0)
+  stretch = List.filled_by(7, step => middle + (to - from).normalize_or_zero() * F64(step - 3))
+  expect not stretch.any(pixel => is_amber(drawing.color_at(pixel)))
+  drawing.click(9)
+  expect stretch.any(pixel => is_amber(drawing.color_at(pixel)))
+}
