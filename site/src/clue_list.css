@@ -9,6 +9,7 @@ li { margin: 0 }
 button {
   display: flex;
   align-items: center;
+  justify-content: start;
   gap: 0.6rem;
   width: 100%;
   min-height: clamp(1.4rem, 3.6dvh, 2.4rem);

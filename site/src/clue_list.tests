@@ -23,3 +23,13 @@ test "the list shows finished words and impossible faces" {
   expect tab.texts(css("li:has(b)"))
     == ["1 Variety, to life JUICE", "2 Snowman's neckwear Impossible"]
 }
+
+// These counts were worked out by a separate script.
+test "without clues, the list says how many words fit each face" {
+  tab = open_tab("/?level=clueless&ball=1")
+  counts = tab.texts(css("li .clue")).map(clue => "{clue.cut(' ').0}")
+  expect counts.join(" ") == "4 3 18 17 1 2 8 18 14 14 17 12"
+  write(tab, "music")
+  rows = tab.texts(css("li"))
+  expect rows[0] == "1 MUSIC" and rows[2] == "3 1 listed word fits"
+}
