@@ -56,7 +56,7 @@ fn advance(seconds: F64) {
 // A ball that's closing spins until it's touched, and one that's unfolding turns back to match the
 // flat view. Otherwise the camera moves only as far as it must to show the selected face.
 task aim_camera {
-  restart on play.selected, @folds_goal
+  restart on play.selection_count, @folds_goal
 
   is_changing_shape = @progress != @folds_goal
   @is_spinning = play.is_closed and is_changing_shape

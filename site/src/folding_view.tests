@@ -92,14 +92,16 @@ test "the closed ball spins until it's touched, and the next one lies as the fir
   expect drawing_of(tab, "folding", flat, seated).faces_tinted(:paper).size == 11
 }
 
-test "picking a clue turns the ball to show its face, even the one underneath" {
+// SPICE is underneath, and AISLE is already selected but has spun out of sight.
+test "picking a clue turns the ball to show its face" {
+  word = each("SPICE", "AISLE")
   tab = open_closed_ball()
-  tab.click(css("li button", showing: "SPICE"))
+  tab.click(css("li button", showing: word))
   wait(4s)
 
-  // A click just below the middle would select another face, if another were there.
+  // A tap in the middle would select another face, if another were there.
   box = tab.bounding_box(stage)
-  tab.finger_down(stage, box.width / 2.0, box.height * 0.6)
+  tab.finger_down(stage, box.width / 2.0, box.height / 2.0)
   tab.finger_up()
-  expect text_of(tab, "[aria-current=true] .word") == "SPICE"
+  expect text_of(tab, "[aria-current=true] .word") == word
 }

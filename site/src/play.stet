@@ -18,6 +18,9 @@ pub var game = @shelf.value.resume(Puzzle(linked_puzzle() else @shelf.value.last
 pub var selected = first_unfinished(@game)
 pub var draft = Draft {}
 
+// The camera watches this, so that it turns back to a face that's picked for a second time.
+pub var selection_count = 0
+
 // Only the words are kept, since a hint that has been seen can't be taken back.
 var history = undo.History<Written>.new()
 
@@ -63,7 +66,7 @@ pub fn start_over() { begin(Game(@game.puzzle)) }
 
 fn begin(take next: Game) {
   @history.clear()
-  @selected = first_unfinished(next)
+  select(first_unfinished(next))
   change_to(next)
 }
 
@@ -77,6 +80,7 @@ fn follow_other_tab() {
 pub fn select(face: Face) {
   if face != @selected { @draft = Draft {} }
   @selected = face
+  @selection_count += 1
 }
 
 pub fn set_draft(text: Str) {
