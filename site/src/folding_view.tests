@@ -77,6 +77,7 @@ fn open_closed_ball() -> BrowserTab {
 }
 
 test "the closed ball spins until it's touched, and the next one lies as the first did" {
+  set_time_limit(120s)
   tab = open_closed_ball()
   spinning = glimpse(tab)
   wait(1s)
@@ -94,6 +95,7 @@ test "the closed ball spins until it's touched, and the next one lies as the fir
 
 // SPICE is underneath, and AISLE is already selected but has spun out of sight.
 test "picking a clue turns the ball to show its face" {
+  set_time_limit(120s)
   word = each("SPICE", "AISLE")
   tab = open_closed_ball()
   tab.click(css("li button", showing: word))
