@@ -1,7 +1,7 @@
 // Completed balls, and the search that finds them.
 import random { Rng }
 import ./ring { Reading, Ring, ways }
-import ./shape { Face, edge_count, edges_of, face_count, faces, side_count, sides }
+import ./shape { Edge, Face, Side, edge_count, edges_of, face_count, faces, side_count, sides }
 import ./words { Letter, Word, clued_words, listed_words }
 
 // One place for each edge. A face has no letters of its own, so two faces can't disagree.
@@ -15,6 +15,11 @@ pub fn ring_at(letters: Letters, face: Face) -> Ring {
 }
 
 pub fn write_at(edit letters: Letters, face: Face, by_side: Word) {
+  claim every side: Side { letters[edges_of(face)[side]] == by_side[side] }
+  claim every edge: Edge {
+    edges_of(face).has(edge) or letters[edge] == old letters[edge]
+  }
+
   for side in sides { letters[edges_of(face)[side]] = by_side[side] }
 }
 

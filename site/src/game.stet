@@ -2,7 +2,7 @@
 import ./ball { Letters, ring_at, write_at }
 import ./puzzle { Puzzle }
 import ./ring { Reading, Ring, Status, could_read_as, fits, reads_as }
-import ./shape { Edge, Face, Side, edge_count, edges_of, face_count, faces }
+import ./shape { Edge, Face, Side, edge_count, edges_of, face_count }
 import ./words { Word, listed_words }
 
 pub type Written = [Reading?; 12]
@@ -24,6 +24,17 @@ pub type Game {
       listed_words.has(reading.word) and spells(@letters, face, reading)
     }
   }
+  // There's no stray letter: each one was given, or belongs to a written word.
+  claim every edge: Edge {
+    @letters[edge] is none
+      or @puzzle.starting_edges.has(edge)
+      or @revealed_edges.has(edge)
+      or is_in_a_word(@written, edge)
+  }
+
+spec fn is_in_a_word(written: Written, edge: Edge) -> Bool {
+  any face: Face { written[face] is not none and edges_of(face).has(edge) }
+}
 
 spec fn spells(letters: Letters, face: Face, reading: Reading) -> Bool {
   every position: Side {
@@ -39,6 +50,7 @@ pub fn Game.new(
   written: Written = nothing_written,
 ) -> Game {
   claim result.puzzle == puzzle and result.revealed_edges == revealed_edges
+  claim every face: Face { is_kept_if_playable(result, face, written[face]) }
 
   var letters: Letters = [none; edge_count]
   for edge in 0..edge_count {
@@ -48,11 +60,21 @@ pub fn Game.new(
   }
 
   var game = Game { puzzle, revealed_edges, written: nothing_written, letters }
-  for face in faces {
+  for face in 0..face_count {
+    invariant game.puzzle == old puzzle and game.revealed_edges == old revealed_edges
+    invariant every done in 0..face { is_kept_if_playable(game, done, written[done]) }
+    invariant every later in face..face_count { game.written[later] is none }
+
     if written[face] is some(reading) { _ = game.add(face, reading) }
   }
 
   game
+}
+
+spec fn is_kept_if_playable(game: Game, face: Face, offered: Reading?) -> Bool {
+  reading = offered else return game.written[face] is none
+  is_playable = listed_words.has(reading.word) and fits(game.ring(face), reading.word, reading.way)
+  game.written[face] == if is_playable { offered } else { none }
 }
 
 pub fn Game.ring(self, face: Face) -> Ring { ring_at(@letters, face) }
@@ -66,6 +88,10 @@ fn Game.add(edit self, face: Face, reading: Reading) -> Bool {
     == (listed_words.has(reading.word) and fits(old @ring(face), reading.word, reading.way))
   claim if result { @written[face] == reading } else { identical(self, old self) }
   claim @puzzle == old @puzzle and @revealed_edges == old @revealed_edges
+  claim every other: Face { other == face or @written[other] == old @written[other] }
+  claim every edge: Edge {
+    old @letters[edge] is none or @letters[edge] == old @letters[edge]
+  }
 
   if not listed_words.has(reading.word) or not fits(@ring(face), reading.word, reading.way) {
     return false
@@ -76,11 +102,25 @@ fn Game.add(edit self, face: Face, reading: Reading) -> Bool {
   true
 }
 
+// The two games have the same puzzle and hints, and the same word on every other face.
+pub spec fn differs_only_on(face: Face, a: Game, b: Game) -> Bool {
+  a.puzzle == b.puzzle
+    and a.revealed_edges == b.revealed_edges
+    and every other: Face { other == face or a.written[other] == b.written[other] }
+}
+
 // The letters that the face shares with other written words stay.
 pub fn Game.without_word(self, face: Face) -> Game {
+  claim result.written[face] is none and differs_only_on(face, result, self)
+  claim every edge: Edge {
+    result.letters[edge] is none or result.letters[edge] == @letters[edge]
+  }
+
   var written = copy @written
   written[face] = none
-  Game(@puzzle, @revealed_edges, written)
+  rest = Game(@puzzle, @revealed_edges, written)
+  proof shared_words_give_shared_letters(rest, self)
+  rest
 }
 
 // Returns the game with this word in place of the face's own, or none if it can't be played there.
@@ -88,7 +128,9 @@ pub fn Game.with_word(self, face: Face, reading: Reading) -> Game? {
   claim (result is not none)
     == (listed_words.has(reading.word)
       and fits(@without_word(face).ring(face), reading.word, reading.way))
-  claim if result is some(game) { game.written[face] == reading }
+  claim if result is some(game) {
+    game.written[face] == reading and differs_only_on(face, game, self)
+  }
 
   var game = @without_word(face)
   if game.add(face, reading) { game } else { none }
@@ -97,9 +139,41 @@ pub fn Game.with_word(self, face: Face, reading: Reading) -> Game? {
 // Reveals one of the hidden ball's letters, and drops any word that clashes with it. A wrong letter
 // comes before a blank. Returns none if the face already has all five of the hidden ball's letters.
 pub fn Game.with_hint(self, face: Face) -> Game? {
+  claim (result is none) == every edge in edges_of(face) { @is_right(edge) }
+  claim if result is some(hinted) {
+    any edge in edges_of(face) { @needs_hint(face, edge) and reveals(self, edge, hinted) }
+  }
+
+  // A hint never costs the player a word that was right.
+  claim every other: Face {
+    is_right = every edge in edges_of(other) { @is_right(edge) }
+    if is_right and result is some(hinted) { hinted.written[other] == @written[other] }
+  }
+
   differing = edges_of(face).filter(edge => @letters[edge] != @puzzle.hidden.letters[edge])
   chosen = try differing.min_by(edge => @letters[edge] is none)
-  Game(@puzzle, @revealed_edges + [chosen], @written)
+  hinted = Game(@puzzle, @revealed_edges + [chosen], @written)
+  proof shared_words_give_shared_letters(hinted, self)
+  prove @needs_hint(face, chosen)
+  prove reveals(self, chosen, hinted)
+  hinted
+}
+
+spec fn Game.is_right(self, edge: Edge) -> Bool { @letters[edge] == @puzzle.hidden.letters[edge] }
+
+// The edge has a wrong letter, or it's blank and the face has no wrong letter.
+spec fn Game.needs_hint(self, face: Face, edge: Edge) -> Bool {
+  has_no_mistake = every other in edges_of(face) { @letters[other] is none or @is_right(other) }
+  not @is_right(edge) and (@letters[edge] is not none or has_no_mistake)
+}
+
+// This edge is the only new hint, and the words that ran through it are the only ones to go.
+spec fn reveals(before: Game, edge: Edge, after: Game) -> Bool {
+  after.puzzle == before.puzzle
+    and after.revealed_edges == before.revealed_edges + [edge]
+    and every face: Face {
+      after.written[face] == if edges_of(face).has(edge) { none } else { before.written[face] }
+    }
 }
 
 pub fn Game.status(self, face: Face) -> Status {
@@ -124,4 +198,41 @@ pub fn Game.status(self, face: Face) -> Status {
   meant = @written[face]?.word else @puzzle.hidden.answers[face]
   as_meant = ring.status(@ring(face), [meant])
   if as_meant is :finished(_) { as_meant } else { ring.status(@ring(face), listed_words) }
+}
+
+// A game that has only some of another's words has only that game's letters, and its own hints.
+proof fn shared_words_give_shared_letters(fewer: Game, more: Game) {
+  require fewer.puzzle == more.puzzle
+  require every face: Face {
+    fewer.written[face] is none or fewer.written[face] == more.written[face]
+  }
+
+  claim every face: Face {
+    if fewer.written[face] is not none {
+      every edge in edges_of(face) { fewer.letters[edge] == more.letters[edge] }
+    }
+  }
+
+  claim every edge: Edge {
+    fewer.letters[edge] is none
+      or fewer.letters[edge] == more.letters[edge]
+      or (fewer.revealed_edges.has(edge) and not more.revealed_edges.has(edge))
+  }
+
+  prove every face: Face {
+    if fewer.written[face] is not none {
+      every edge in edges_of(face) { fewer.letters[edge] == more.letters[edge] }
+    }
+  } by {
+    if fewer.written[face] is some(reading) {
+      a_word_settles_its_face(fewer.letters, more.letters, face, reading)
+    }
+  }
+}
+
+proof fn a_word_settles_its_face(a: Letters, b: Letters, face: Face, reading: Reading) {
+  require spells(a, face, reading) and spells(b, face, reading)
+  claim every edge in edges_of(face) { a[edge] == b[edge] }
+
+  ring.reaches_every_side(reading.way)
 }

@@ -1,5 +1,7 @@
 import ./helpers { after_writing, first_game, hidden_reading, shown, solved_on }
+import ./puzzle { PuzzleId }
 import ./ring { Way, first_way }
+import ./shape { faces }
 import ./words { spell, word }
 
 test "a word's letters appear on its neighbors too" {
@@ -65,8 +67,11 @@ fn after_move(game: Game, move: Move) -> Game {
   }
 }
 
-test "a move loses no other word without cause, and leaves no stray letter" (moves: List<Move>) {
-  var game = first_game()
+test "a move loses no other word without cause, and leaves no stray letter" (
+  id: PuzzleId,
+  moves: List<Move>,
+) {
+  var game = Game(Puzzle(id))
   for move in moves {
     next = after_move(game, move)
     for face in faces.filter(face => next.written[face] != game.written[face]) {

@@ -50,6 +50,12 @@ pub fn Way.side_of(self, position: Side) -> Side {
   (@start + steps) % side_count
 }
 
+pub proof fn reaches_every_side(way: Way) {
+  claim every side: Side {
+    any position: Side { way.side_of(position) == side }
+  }
+}
+
 // Returns the word's letters in the order of the face's sides.
 pub fn Reading.by_side(self) -> Word {
   claim every position: Side { result[@way.side_of(position)] == @word[position] }
@@ -62,6 +68,9 @@ pub fn Reading.by_side(self) -> Word {
 // Whether these letters, which may be just the start of a word, agree with those in the ring.
 pub fn fits(ring: Ring, letters: [Letter], way: Way) -> Bool {
   require letters.size <= side_count
+  claim result == every position, letter in letters {
+    ring[way.side_of(position)] is none or ring[way.side_of(position)] == letter
+  }
 
   for position, letter in letters {
     if ring[way.side_of(position)] is some(written) and written != letter { return false }
