@@ -200,6 +200,16 @@ pub fn Game.status(self, face: Face) -> Status {
   if as_meant is :finished(_) { as_meant } else { ring.status(@ring(face), listed_words) }
 }
 
+// Undo and the shelf keep only a game's hints and words, and this is why those are enough.
+pub proof fn replaying_gives_the_same_game(game: Game) {
+  claim Game(game.puzzle, game.revealed_edges, game.written) == game
+
+  replayed = Game(game.puzzle, game.revealed_edges, game.written)
+  shared_words_give_shared_letters(replayed, game)
+  prove every face: Face { replayed.written[face] == game.written[face] }
+  shared_words_give_shared_letters(game, replayed)
+}
+
 // A game that has only some of another's words has only that game's letters, and its own hints.
 proof fn shared_words_give_shared_letters(fewer: Game, more: Game) {
   require fewer.puzzle == more.puzzle

@@ -1,6 +1,6 @@
 // What the browser keeps: the player's work on every ball, and which one was played last.
 import json { Json }
-import ./game { Game, Written, nothing_written }
+import ./game { Game, Written, nothing_written, replaying_gives_the_same_game }
 import ./puzzle { Puzzle, PuzzleId }
 import ./shape { Edge }
 
@@ -11,8 +11,12 @@ pub data Shelf { last_played: PuzzleId = PuzzleId {}, games: List<SavedGame> = [
 Shelf is Json
 
 pub fn Shelf.put(edit self, game: Game) {
+  // The ball that's being played comes back just as it was left.
+  claim @last_played == game.puzzle.id and @resume(game.puzzle) == game
+
   // Playing one ball never loses the work on another.
   claim every saved in old @games { saved.id == game.puzzle.id or @games.has(saved) }
+  claim every other: PuzzleId { other == game.puzzle.id or @find(other) == old @find(other) }
 
   id = game.puzzle.id
   @last_played = id
@@ -20,10 +24,25 @@ pub fn Shelf.put(edit self, game: Game) {
   if game.is_begun() {
     @games.push(SavedGame { id, revealed_edges: game.revealed_edges, written: game.written })
   }
+
+  proof replaying_gives_the_same_game(game)
 }
+
+fn Shelf.find(self, id: PuzzleId) -> SavedGame? { @games.first_where(saved => saved.id == id) }
 
 // The words are played again, so saved text that has been tampered with can't break a rule.
 pub fn Shelf.resume(self, take puzzle: Puzzle) -> Game {
-  saved = @games.first_where(saved => saved.id == puzzle.id) else return Game(puzzle)
+  claim result.puzzle == puzzle
+
+  // One ball's work never turns up on another.
+  claim if every saved in @games { saved.id != puzzle.id } {
+    result.written == nothing_written and result.revealed_edges.is_empty()
+  }
+
+  claim if @find(puzzle.id) is some(saved) {
+    result == Game(puzzle, saved.revealed_edges, saved.written)
+  }
+
+  saved = @find(puzzle.id) else return Game(puzzle)
   Game(puzzle, saved.revealed_edges, saved.written)
 }
