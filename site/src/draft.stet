@@ -1,8 +1,8 @@
 // A draft is the word that's being typed. The player gives the letters, and this finds where they
 // go.
 import ./game { Game }
-import ./ring { Reading, Ring, Way, fits, ways }
-import ./shape { Face, across, side_count }
+import ./ring { Reading, Ring, Way, could_read_as, first_way, fits, ways }
+import ./shape { Face, Side, across, side_count }
 import ./words { Letter, as_word, letters_in, listed_words }
 
 pub type Typed = List<Letter> where it.size <= side_count
@@ -17,6 +17,8 @@ pub fn Draft.new(text: Str) -> Draft {
 
 // Returns a ring that has only these letters.
 pub fn placed(letters: Typed, way: Way) -> Ring {
+  claim every position: Side { result[way.side_of(position)] == letters.get(position) }
+
   var around: Ring = [none; side_count]
   for position, letter in letters { around[way.side_of(position)] = letter }
   around
@@ -24,13 +26,38 @@ pub fn placed(letters: Typed, way: Way) -> Ring {
 
 // Ways that put the same letters on the same sides, as they do for LEVEL, count as one.
 pub fn distinct_ways(around: Ring, letters: Typed) -> List<Way> {
+  claim lists_each_fit_once(result, around, letters)
+
   var found = List<Way>()
-  for way in ways {
+  for at, way in ways {
+    invariant every tried in ways[..at] {
+      if fits(around, letters, tried) { has_one_like(found, letters, tried) }
+    }
+
     is_new = not found.any(other => placed(letters, other) == placed(letters, way))
     if is_new and fits(around, letters, way) { found.push(way) }
   }
 
   found
+}
+
+spec fn lists_each_fit_once(found: [Way], around: Ring, letters: Typed) -> Bool {
+  all_fit = every way in found { fits(around, letters, way) }
+  none_is_missing = every way: Way {
+    if fits(around, letters, way) { has_one_like(found, letters, way) }
+  }
+
+  none_is_repeated = every later in 0..found.size {
+    every earlier in 0..later {
+      placed(letters, found[earlier]) != placed(letters, found[later])
+    }
+  }
+
+  all_fit and none_is_missing and none_is_repeated
+}
+
+spec fn has_one_like(found: [Way], letters: Typed, way: Way) -> Bool {
+  any other in found { placed(letters, other) == placed(letters, way) }
 }
 
 // A draft would replace the face's own word, so it needn't agree with that one.
@@ -39,6 +66,10 @@ pub fn Draft.ways_on(self, game: Game, face: Face) -> List<Way> {
 }
 
 pub fn Draft.way_on(self, game: Game, face: Face) -> Way? {
+  spec around = game.without_word(face).ring(face)
+  claim (result is none) == every way: Way { not fits(around, @letters, way) }
+  claim if result is some(way) { fits(around, @letters, way) }
+
   choices = @ways_on(game, face)
   if choices.is_empty() { none } else { choices[@turns % choices.size] }
 }
@@ -52,14 +83,46 @@ pub type Verdict =
   | clashes_with_words(List<Face>)
 
 pub fn Draft.verdict(self, game: Game, face: Face) -> Verdict {
+  spec around = game.without_word(face).ring(face)
+
+  // A listed word is refused only if it fits at no turn and in neither direction.
+  claim (result is :ready(_))
+    == (as_word(@letters) is some(whole)
+      and listed_words.has(whole)
+      and could_read_as(around, whole))
+
+  // What's ready is the word that was typed, where it was shown, and the game will take it.
+  claim if result is :ready(reading) {
+    as_word(@letters) == reading.word
+      and @way_on(game, face) == reading.way
+      and game.with_word(face, reading) is not none
+  }
+
+  claim (result is :unlisted) == (as_word(@letters) is some(whole) and not listed_words.has(whole))
+  claim (result is :too_short)
+    == (@letters.size < side_count and any way: Way { fits(around, @letters, way) })
+
   word = as_word(@letters)
   if word is some(whole) and not listed_words.has(whole) { return :unlisted }
+  prove if word is some(whole) {
+    could_read_as(around, whole) == (first_way(around, whole) is not none)
+  }
+
   way = @way_on(game, face) else return @explain_clash(game, face)
   if word is some(whole) { :ready(Reading { word: whole, way }) } else { :too_short }
 }
 
 // Blames as few neighbors as it can.
 fn Draft.explain_clash(self, game: Game, face: Face) -> Verdict {
+  proved require @way_on(game, face) is none
+  spec given = Game(game.puzzle, game.revealed_edges).ring(face)
+  claim match result {
+    :clashes_with_given_letters => every way: Way { not fits(given, @letters, way) }
+    :clashes_with_words(blamed) => not blamed.is_empty()
+      and any way: Way { fits(given, @letters, way) }
+    else => false
+  }
+
   unplayed = Game(game.puzzle, game.revealed_edges)
   blamed =
     @ways_on(unplayed, face).map(way => @neighbors_against(game.without_word(face), face, way))
@@ -68,6 +131,8 @@ fn Draft.explain_clash(self, game: Game, face: Face) -> Verdict {
 }
 
 fn Draft.neighbors_against(self, game: Game, face: Face, way: Way) -> List<Face> {
+  claim result.is_empty() == fits(game.ring(face), @letters, way)
+
   var neighbors = List<Face>()
   for position, letter in @letters {
     side = way.side_of(position)

@@ -23,6 +23,8 @@ pub const ways: [Way; 10] = [
   Way { start: 4, is_reversed: true },
 ]
 
+claim every way: Way { ways.has(way) }
+
 pub data Reading { word: Word, way: Way }
 Reading is Json
 

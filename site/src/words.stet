@@ -18,6 +18,8 @@ pub fn letters_in(text: Str) -> List<Letter> {
 }
 
 pub fn as_word(letters: [Letter]) -> Word? {
+  claim if result is some(whole) { whole[..] == letters } else { letters.size != 5 }
+
   [a, b, c, d, e] = letters else return none
   [a, b, c, d, e]
 }
