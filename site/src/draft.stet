@@ -1,8 +1,8 @@
 // A draft is the word that's being typed. The player gives the letters, and this finds where they
 // go.
-import ./game { Game }
+import ./game { Game, is_in_a_word }
 import ./ring { Reading, Ring, Way, could_read_as, first_way, fits, ways }
-import ./shape { Face, Side, across, side_count }
+import ./shape { Face, Side, across, edges_of, side_count }
 import ./words { Letter, as_word, letters_in, listed_words }
 
 pub type Typed = List<Letter> where it.size <= side_count
@@ -74,6 +74,21 @@ pub fn Draft.way_on(self, game: Game, face: Face) -> Way? {
   if choices.is_empty() { none } else { choices[@turns % choices.size] }
 }
 
+// Wherever the letters fit, Turn puts them there before it comes back around.
+pub proof fn turning_a_draft_reaches(wanted: Way, letters: Typed, game: Game, face: Face) {
+  require fits(game.without_word(face).ring(face), letters, wanted)
+  claim any turns in 0..Draft { letters }.ways_on(game, face).size {
+    Draft { letters, turns }.way_on(game, face) is some(way)
+      and placed(letters, way) == placed(letters, wanted)
+  }
+
+  choices = Draft { letters }.ways_on(game, face)
+  if choices.find_where(way => placed(letters, way) == placed(letters, wanted)) is some(turns) {
+    prove turns % choices.size == turns
+    prove Draft { letters, turns }.way_on(game, face) == choices[turns]
+  }
+}
+
 pub type Verdict =
   | too_short
   | ready(Reading)
@@ -123,6 +138,11 @@ fn Draft.explain_clash(self, game: Game, face: Face) -> Verdict {
     else => false
   }
 
+  // The player is only sent to a neighbor that has a word to erase.
+  claim if result is :clashes_with_words(blamed) {
+    every other in blamed { other != face and game.written[other] is not none }
+  }
+
   unplayed = Game(game.puzzle, game.revealed_edges)
   blamed =
     @ways_on(unplayed, face).map(way => @neighbors_against(game.without_word(face), face, way))
@@ -131,12 +151,18 @@ fn Draft.explain_clash(self, game: Game, face: Face) -> Verdict {
 }
 
 fn Draft.neighbors_against(self, game: Game, face: Face, way: Way) -> List<Face> {
+  proved require game.written[face] is none
+  proved require fits(Game(game.puzzle, game.revealed_edges).ring(face), @letters, way)
   claim result.is_empty() == fits(game.ring(face), @letters, way)
+  claim every other in result { game.written[other] is not none }
 
   var neighbors = List<Face>()
   for position, letter in @letters {
+    invariant every other in neighbors { game.written[other] is not none }
+
     side = way.side_of(position)
     if game.ring(face)[side] is some(written) and written != letter {
+      prove is_in_a_word(game.written, edges_of(face)[side])
       neighbors.push(across(face, side).0)
     }
   }
@@ -146,10 +172,31 @@ fn Draft.neighbors_against(self, game: Game, face: Face, way: Way) -> List<Face>
 
 // Returns the face's written word in the next way that it fits, or none if it has only one.
 pub fn turned_word(game: Game, face: Face) -> Reading? {
+  spec around = game.without_word(face).ring(face)
+  claim (result is not none)
+    == (game.written[face] is some(own) and any way: Way {
+      fits(around, own.word, way) and placed(own.word, way) != placed(own.word, own.way)
+    })
+
+  claim if result is some(turned) {
+    game.written[face]?.word == turned.word and game.with_word(face, turned) is not none
+  }
+
+  // It steps through the list of ways, which writing it doesn't change, and so comes to them all.
+  claim if result is some(turned) and game.written[face] is some(own) {
+    choices = distinct_ways(around, own.word)
+    every at, way in choices {
+      if placed(own.word, way) == placed(own.word, own.way) {
+        turned.way == choices[(at + 1) % choices.size]
+      }
+    }
+  }
+
   reading = try game.written[face]
   draft = Draft { letters: reading.word }
   choices = draft.ways_on(game, face)
   if choices.size < 2 { return none }
-  current = try choices.find_where(way => Reading { ..reading, way }.by_side() == reading.by_side())
+  current =
+    try choices.find_where(way => placed(draft.letters, way) == placed(draft.letters, reading.way))
   Reading { ..reading, way: choices[(current + 1) % choices.size] }
 }

@@ -1,4 +1,4 @@
-import test_tabs { css, open_tab }
+import test_tabs { BrowserTab, css, open_tab }
 import ./page_helpers { flat_view, text_of, write }
 
 with test_tabs
@@ -107,4 +107,30 @@ test "hints replace a wrong word, one letter at a time, until the face is right"
   tab.click("Hint")
   expect text_of(tab, "#advice") == "The letters here already spell SPICE."
   expect tab.is_disabled("Hint") and tab.is_disabled("Erase")
+}
+
+fn letters_around_selected(tab: BrowserTab) -> Text {
+  tab.attribute(css("[aria-current=true]"), "aria-description") else panic("a face is selected")
+}
+
+// Face 4 of this ball starts blank.
+test "Space reaches all ten ways on a blank face, before the word is written and after" {
+  tab = open_tab("/?level=tricky&ball=1")
+  row = css("li:nth-child(4) button")
+  var drafted = Set<Text>(), turned = Set<Text>()
+  tab.click(row)
+  for presses in 0..10 {
+    tab.type("Word", "shore")
+    for _ in 0..presses { tab.press("space") }
+    tab.press("enter")
+    tab.click(row)
+    drafted.add(letters_around_selected(tab))
+  }
+
+  for _ in 0..10 {
+    tab.press("space")
+    turned.add(letters_around_selected(tab))
+  }
+
+  expect drafted.size == 10 and turned == drafted
 }

@@ -32,7 +32,7 @@ pub type Game {
       or is_in_a_word(@written, edge)
   }
 
-spec fn is_in_a_word(written: Written, edge: Edge) -> Bool {
+pub spec fn is_in_a_word(written: Written, edge: Edge) -> Bool {
   any face: Face { written[face] is not none and edges_of(face).has(edge) }
 }
 
@@ -132,8 +132,14 @@ pub fn Game.with_word(self, face: Face, reading: Reading) -> Game? {
     game.written[face] == reading and differs_only_on(face, game, self)
   }
 
+  // So a word never changes which other words, or other ways, could take its place.
+  claim if result is some(game) { game.without_word(face) == @without_word(face) }
+
   var game = @without_word(face)
-  if game.add(face, reading) { game } else { none }
+  if not game.add(face, reading) { return none }
+  proof shared_words_give_shared_letters(game.without_word(face), @without_word(face))
+  proof shared_words_give_shared_letters(@without_word(face), game.without_word(face))
+  game
 }
 
 // Reveals one of the hidden ball's letters, and drops any word that clashes with it. A wrong letter

@@ -1,6 +1,6 @@
-import ./helpers { after_writing, first_game, hidden_reading, shown, solved_on }
+import ./helpers { Move, after_move, after_writing, first_game, shown, solved_on }
 import ./puzzle { PuzzleId }
-import ./ring { Way, first_way }
+import ./ring { Way }
 import ./shape { faces }
 import ./words { spell, word }
 
@@ -47,25 +47,6 @@ test "a hint corrects a wrong letter first, and drops the word that had it" {
 }
 
 test "a face that's right has no hint to give" { expect solved_on([0]).with_hint(0) is none }
-
-type Move = guess(Face, u16) | answer(Face) | erase(Face) | hint(Face)
-
-fn after_move(game: Game, move: Move) -> Game {
-  match move {
-    :guess(face, pick) => {
-      around = game.without_word(face).ring(face)
-      fitting = listed_words.filter(listed => first_way(around, listed) is not none)
-      if fitting.is_empty() {
-        game
-      } else {
-        after_writing(game, face, spell(fitting[pick % fitting.size]))
-      }
-    }
-    :answer(face) => game.with_word(face, hidden_reading(game.puzzle, face)) else game
-    :erase(face) => game.without_word(face)
-    :hint(face) => game.with_hint(face) else game
-  }
-}
 
 test "a move loses no other word without cause, and leaves no stray letter" (
   id: PuzzleId,

@@ -3,7 +3,7 @@ import ./game { Game }
 import ./puzzle { Puzzle, PuzzleId }
 import ./ring { Reading, first_way }
 import ./shape { Face }
-import ./words { spell, word }
+import ./words { listed_words, spell, word }
 
 // Gentle ball 1. Its first three faces start as ..IC., .CA.. and ...OR, by side.
 pub fn first_game() -> Game { Game(Puzzle(PuzzleId {})) }
@@ -32,5 +32,30 @@ pub fn solved_on(solved: [Face]) -> Game {
     game = game.with_word(face, hidden_reading(game.puzzle, face)) else panic("the answer fits")
   }
 
+  game
+}
+
+pub type Move = guess(Face, u16) | answer(Face) | erase(Face) | hint(Face)
+
+pub fn after_move(game: Game, move: Move) -> Game {
+  match move {
+    :guess(face, pick) => {
+      around = game.without_word(face).ring(face)
+      fitting = listed_words.filter(listed => first_way(around, listed) is not none)
+      if fitting.is_empty() {
+        game
+      } else {
+        after_writing(game, face, spell(fitting[pick % fitting.size]))
+      }
+    }
+    :answer(face) => game.with_word(face, hidden_reading(game.puzzle, face)) else game
+    :erase(face) => game.without_word(face)
+    :hint(face) => game.with_hint(face) else game
+  }
+}
+
+pub fn played(id: PuzzleId, moves: [Move]) -> Game {
+  var game = Game(Puzzle(id))
+  for move in moves { game = after_move(game, move) }
   game
 }

@@ -49,6 +49,9 @@ claim every face: Face {
 // Returns the other face that has this side's edge, and which of its sides that is.
 pub fn across(face: Face, side: Side) -> (Face, Side) {
   claim result.0 != face and edges_of(result.0)[result.1] == edges_of(face)[side]
+  claim every other: Face {
+    if edges_of(other).has(edges_of(face)[side]) { other == face or other == result.0 }
+  }
 
   edge = edges_of(face)[side]
   for other in faces {
