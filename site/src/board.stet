@@ -1,11 +1,11 @@
 // A board is all that the two views show, apart from where things are. They're given the same one,
 // and look up each bead's letter by its edge, so they can't disagree.
-import ./ball { Letters }
+import ./ball { Letters, ring_at }
 import ./draft { Draft }
-import ./game { Game }
-import ./ring { Status, reads_as }
+import ./game { Game, spells, writing_gives }
+import ./ring { Reading, Ring, Status, Way, could_read_as, reads_as }
 import ./shape { Edge, Face, edge_count, edges_of, face_count, faces, neighbors }
-import ./words { listed_words }
+import ./words { Letter, listed_words }
 
 // Where an edge's letter came from.
 pub type Origin = blank | starting | revealed | written | drafted
@@ -29,17 +29,105 @@ pub fn Board.new(game: Game) -> Board {
   }
 }
 
-// Shows the draft in place of the face's word, if it fits.
+// Shows the draft in place of the face's word, if it fits. The faces are judged without it, since
+// the first letters of even the right word may lie in the wrong place until the rest are typed.
 pub fn Board.with_draft(game: Game, face: Face, draft: Draft) -> Board {
+  spec rest = game.without_word(face)
+
+  // The typed letters are where they'd be written, and no other letter is added.
+  claim if draft.way_on(game, face) is some(way) {
+    shows_typed(result, rest, face, draft.letters, way)
+  } else {
+    result == Board(rest)
+  }
+
+  // Typing never hides or changes a starting letter, a hint or another face's word.
+  claim has_letters_of(rest, result.letters)
+
+  // What's shown is what Enter would write.
+  claim if draft.verdict(game, face) is :ready(reading) {
+    game.with_word(face, reading)?.letters == result.letters
+  }
+
+  // Each flag is true of the letters that are shown, including the typed ones.
+  claim result.statuses == Board(rest).statuses
+  claim every other: Face {
+    is_true_of(ring_at(result.letters, other), result.statuses[other])
+  }
+
   var board = Board(game.without_word(face))
   way = draft.way_on(game, face) else return board
   for position, letter in draft.letters {
+    invariant board.statuses == Board(rest).statuses
+    invariant shows_typed(board, rest, face, draft.letters[..position], way)
+
     edge = edges_of(face)[way.side_of(position)]
     board.letters[edge] = letter
     board.origins[edge] = :drafted
   }
 
+  prove has_letters_of(rest, board.letters)
+  prove every other: Face {
+    is_true_of(ring_at(board.letters, other), rest.status(other))
+  } by {
+    more_letters_keep_a_status_true(rest, board.letters, other)
+  }
+
+  prove if draft.verdict(game, face) is :ready(reading) { spells(board.letters, face, reading) }
+  prove every edge: Edge {
+    edges_of(face).has(edge) or board.letters[edge] == rest.letters[edge]
+  }
+
+  prove every reading: Reading {
+    if draft.verdict(game, face) == :ready(reading) {
+      game.with_word(face, reading)?.letters == board.letters
+    }
+  } by {
+    writing_gives(board.letters, game, face, reading)
+  }
+
   board
+}
+
+spec fn has_letters_of(game: Game, letters: Letters) -> Bool {
+  every edge: Edge {
+    game.letters[edge] is none or letters[edge] == game.letters[edge]
+  }
+}
+
+spec fn shows_typed(board: Board, rest: Game, face: Face, typed: [Letter], way: Way) -> Bool {
+  all_are_shown = every position, letter in typed {
+    edge = edges_of(face)[way.side_of(position)]
+    board.letters[edge] == letter and board.origins[edge] == :drafted
+  }
+
+  nothing_else_changes = every edge: Edge {
+    (board.letters[edge] == rest.letters[edge] and board.origins[edge] == origin_of(rest, edge))
+      or any position in 0..typed.size { edge == edges_of(face)[way.side_of(position)] }
+  }
+
+  board.origins.size == edge_count and all_are_shown and nothing_else_changes
+}
+
+spec fn is_true_of(around: Ring, status: Status) -> Bool {
+  match status {
+    :impossible => every word in listed_words { not could_read_as(around, word) }
+    :finished(reading) => listed_words.has(reading.word) and reads_as(around, reading.word)
+    :open => true
+  }
+}
+
+proof fn more_letters_keep_a_status_true(game: Game, letters: Letters, face: Face) {
+  require has_letters_of(game, letters)
+  claim is_true_of(ring_at(letters, face), game.status(face))
+
+  (fewer, more) = (game.ring(face), ring_at(letters, face))
+  prove every side in 0..5 { fewer[side] is none or more[side] == fewer[side] }
+  prove every word in listed_words {
+    if could_read_as(more, word) { could_read_as(fewer, word) }
+  }
+
+  prove if game.status(face) is :finished(_) { more == fewer }
 }
 
 fn origin_of(game: Game, edge: Edge) -> Origin {
@@ -51,6 +139,8 @@ fn origin_of(game: Game, edge: Edge) -> Origin {
 pub fn Board.is_closed(self) -> Bool { @statuses.all(status => status is :finished(_)) }
 
 pub fn Board.finished_faces(self) -> List<Face> {
+  claim every face: Face { result.has(face) == (@statuses[face] is :finished(_)) }
+
   faces.filter(face => @statuses[face] is :finished(_))
 }
 

@@ -36,7 +36,7 @@ pub spec fn is_in_a_word(written: Written, edge: Edge) -> Bool {
   any face: Face { written[face] is not none and edges_of(face).has(edge) }
 }
 
-spec fn spells(letters: Letters, face: Face, reading: Reading) -> Bool {
+pub spec fn spells(letters: Letters, face: Face, reading: Reading) -> Bool {
   every position: Side {
     letters[edges_of(face)[reading.way.side_of(position)]] == reading.word[position]
   }
@@ -90,7 +90,8 @@ fn Game.add(edit self, face: Face, reading: Reading) -> Bool {
   claim @puzzle == old @puzzle and @revealed_edges == old @revealed_edges
   claim every other: Face { other == face or @written[other] == old @written[other] }
   claim every edge: Edge {
-    old @letters[edge] is none or @letters[edge] == old @letters[edge]
+    @letters[edge] == old @letters[edge]
+      or (old @letters[edge] is none and edges_of(face).has(edge))
   }
 
   if not listed_words.has(reading.word) or not fits(@ring(face), reading.word, reading.way) {
@@ -132,7 +133,13 @@ pub fn Game.with_word(self, face: Face, reading: Reading) -> Game? {
     game.written[face] == reading and differs_only_on(face, game, self)
   }
 
-  // So a word never changes which other words, or other ways, could take its place.
+  claim if result is some(game) {
+    every edge: Edge {
+      edges_of(face).has(edge) or game.letters[edge] == @without_word(face).letters[edge]
+    }
+  }
+
+  // A word never changes which other words, or other ways, could take its place.
   claim if result is some(game) { game.without_word(face) == @without_word(face) }
 
   var game = @without_word(face)
@@ -214,6 +221,21 @@ pub proof fn replaying_gives_the_same_game(game: Game) {
   shared_words_give_shared_letters(replayed, game)
   prove every face: Face { replayed.written[face] == game.written[face] }
   shared_words_give_shared_letters(game, replayed)
+}
+
+// Letters that spell the word on its face, and add nothing elsewhere, are those that writing it
+// gives.
+pub proof fn writing_gives(letters: Letters, game: Game, face: Face, reading: Reading) {
+  require spells(letters, face, reading)
+  require every edge: Edge {
+    edges_of(face).has(edge) or letters[edge] == game.without_word(face).letters[edge]
+  }
+
+  claim if game.with_word(face, reading) is some(next) { next.letters == letters }
+
+  if game.with_word(face, reading) is some(next) {
+    a_word_settles_its_face(letters, next.letters, face, reading)
+  }
 }
 
 // A game that has only some of another's words has only that game's letters, and its own hints.
