@@ -25,6 +25,11 @@ pub fn PuzzleId.parse(level: Str, number: Str) -> PuzzleId? {
   PuzzleId { level: try Level.from_name(level), number: try BallNumber.of(try number.to_int()) }
 }
 
+// A link has the level's name and the ball's number, and those are read back as the same ball.
+pub proof fn a_link_reads_back(id: PuzzleId) {
+  claim PuzzleId.parse(id.level.name, "{id.number}") == id
+}
+
 // Returns none before the first ball and after the last.
 pub fn PuzzleId.stepped(self, step: i8) -> PuzzleId? {
   PuzzleId { ..self, number: try BallNumber.of(@number + step) }
@@ -36,8 +41,12 @@ pub type Puzzle {
   pub readonly hidden: Ball,
   pub readonly starting_edges: List<Edge>,
 }
+  claim @starting_edges.size == @id.level.starting_letters
+  claim @starting_edges.all_distinct(edge => edge)
 
 pub fn Puzzle.new(id: PuzzleId) -> Puzzle {
+  claim result.id == id
+
   var rng = random.stream(id.number, Int(id.level))
   hidden = Ball.find(edit rng)
   Puzzle { id, hidden, starting_edges: spread_edges(id.level.starting_letters, edit rng) }
@@ -49,13 +58,20 @@ pub fn Puzzle.clue(self, face: Face) -> Text? {
 
 // Each edge goes where its two faces have the fewest so far, so that no face is given away.
 fn spread_edges(count: Int, edit rng: Rng) -> List<Edge> {
+  proved require 0 <= count <= edge_count
+  claim result.size == count and result.all_distinct(edge => edge)
+
   var unused = List<Edge>()
   for edge in 0..edge_count { unused.push(edge) }
   rng.shuffle(edit unused)
   var chosen = List<Edge>()
-  for _ in 0..count {
+  for done in 0..count {
+    invariant chosen.size == done and unused.size == edge_count - done
+    invariant chosen.all_distinct(edge => edge) and unused.all_distinct(edge => edge)
+    invariant every edge in unused { not chosen.has(edge) }
+
     next = copy unused.min_by(edge => crowding(edge, chosen)) else break
-    unused.retain(edge => edge != next)
+    unused.remove(unused.find(next) else panic("it came from this list"))
     chosen.push(next)
   }
 
