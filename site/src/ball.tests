@@ -1,5 +1,8 @@
 import ./words { spell, word }
 
+// A small change to this gives a few links a different ball, too few for a sample to notice.
+expect tries_before_restart == 1500
+
 fn ball_from(seed: Int) -> Ball {
   var rng = random.new(seed)
   Ball.find(edit rng)

@@ -1,5 +1,6 @@
-import test_tabs { open_blank_tab, open_tab }
+import test_tabs { BrowserTab, css, open_blank_tab, open_tab }
 import ./page_helpers { text_of, write }
+import ./shape { faces }
 
 with test_tabs
 
@@ -34,6 +35,39 @@ test "a link opens its ball, and a broken link opens the first" {
   tab.visit("/?level=clueless&ball=9999")
   expect text_of(tab, "[aria-pressed=true], #ball-number") == "Clueless | Ball 9999"
   expect text_of(tab, "#clue") == "1 Any word that fits" and tab.is_disabled("Next ball")
+}
+
+// Each face's letters as the list gives them, with a dot for a blank.
+fn listed_letters(tab: BrowserTab) -> Text {
+  rings = faces.map(face => {
+    row = css("li:nth-child({face + 1}) button")
+    said = tab.attribute(row, "aria-description") else panic("each row has one")
+    said.replace("Around it: ", "").replace("blank", ".").replace(", ", "")
+  })
+
+  rings.join(" ")
+}
+
+// The page's search runs as JavaScript, and the one in puzzle.tests doesn't.
+test "a link gives the same ball in the browser, whichever was played there last" {
+  (link, letters) = each(
+    (
+      "/?level=gentle&ball=4321",
+      ".J.G. .N.R. J...N .N..R GRE.. ..R.N ...SI .RI.. ...T. E...L R.L.. ..T.S",
+    ),
+    (
+      "/?level=tricky&ball=7",
+      "N.... N.... ..... ..... ..... ...D. .D... ...E. ....A ..A.. ..... ...E.",
+    ),
+    (
+      "/?level=clueless&ball=9999",
+      ".U.ET ..LAM UM.T. ..ART ETA.S TS.G. LGR.. .A.LE ATE.. AR.ES ..SNR NE.L.",
+    ),
+  )
+  tab = open_tab("/")
+  write(tab, "spice")
+  tab.visit(link)
+  expect listed_letters(tab) == letters
 }
 
 test "starting over asks first" {

@@ -1,4 +1,7 @@
-import ./words { spell }
+import codec
+import sha256
+import /slow/every_ball { fingerprint }
+import ./words { clued_words, spell }
 
 test "a puzzle has its level's number of starting letters, and no face starts full" {
   level = each(Level.gentle, Level.tricky, Level.clueless)
@@ -16,4 +19,34 @@ test "the first puzzle stays the same" {
   puzzle = Puzzle(PuzzleId {})
   expect puzzle.hidden.answers.map(answer => spell(answer)).join(" ")
     == "SPICE SCARF PROOF CRIME MAGIC NIECE TREAD ORDER CORAL AISLE REIGN TEASE"
+}
+
+// slow/every_ball.stet does the same for all of them.
+test "the first hundred balls and fifty later ones keep their words, letters and starting edges" {
+  set_time_limit(120s)
+  (level, published) = each(
+    (Level.gentle, "aec69693838b36bf"),
+    (Level.tricky, "246131cf7e570849"),
+    (Level.clueless, "9720fc0eab89c239"),
+  )
+  var sample = List<Puzzle>()
+  for number in 1..=last_ball_number {
+    if number <= 100 or number % 200 == 199 { sample.push(Puzzle(PuzzleId { level, number })) }
+  }
+
+  expect fingerprint(sample) == published
+}
+
+// Replacing a word that's seldom used could change only balls that aren't in the sample.
+test "the clued words stay the same, and in the same order" {
+  expect codec.hex(sha256.sha256(clued_words.map(clued => spell(clued)).join(" "))[..8])
+    == "b88c91614e127f26"
+}
+
+test PuzzleId.parse {
+  "tricky", "7"     => PuzzleId { level: :tricky, number: 7 }
+  "gentle", "0"     => none
+  "gentle", "10000" => none
+  "gentle", ""      => none
+  "fiendish", "7"   => none
 }
