@@ -1,4 +1,4 @@
-import test_tabs { BrowserTab, TestColor, css }
+import test_tabs { BrowserTab, TestColor, css, open_tab }
 import vectors { vec2 }
 import ./camera { Camera, overhead }
 import ./net { Folds, flat }
@@ -9,6 +9,14 @@ pub const answers = [
   "SPICE", "SCARF", "PROOF", "CRIME", "MAGIC", "NIECE", "TREAD", "ORDER", "CORAL", "AISLE", "REIGN",
   "TEASE",
 ]
+
+// A large window makes a letter's strokes several pixels wide.
+pub fn open_large() -> BrowserTab {
+  tab = open_tab("/")
+  tab.resize(1800, 1200, pixel_ratio: 2.0)
+  tab.set_reduced_motion(true)
+  tab
+}
 
 pub fn write(tab: BrowserTab, word: Str) {
   tab.type("Word", word)

@@ -1,18 +1,10 @@
 // These read the canvases' pixels back.
-import test_tabs { BrowserTab, TestColor, open_tab, wait }
+import test_tabs { BrowserTab, TestColor, wait }
 import ./camera { seated }
 import ./net { folds_for }
-import ./page_helpers { Drawing, drawing_of, flat_view, write }
+import ./page_helpers { Drawing, drawing_of, flat_view, open_large, write }
 
 with test_tabs
-
-// A large window makes a letter's strokes several pixels wide.
-fn open_large() -> BrowserTab {
-  tab = open_tab("/")
-  tab.resize(1800, 1200, pixel_ratio: 2.0)
-  tab.set_reduced_motion(true)
-  tab
-}
 
 fn both_views(tab: BrowserTab, finished: [Face]) -> List<Drawing> {
   wait(100ms)
@@ -76,6 +68,14 @@ test "both views draw each letter on its own edge" {
     expect middles(drawing, 0) == "#o#o#"
     expect [1, 2, 3, 4, 5].map(face => middles(drawing, face)[0]) == "#o#o#".bytes
   }
+}
+
+test "both views flag the same face, and drop the flag while its cause is being replaced" {
+  tab = open_large()
+  write(tab, "juice")
+  for drawing in both_views(tab, [0]) { expect drawing.faces_tinted(:red) == [1] }
+  tab.type("Word", "sp")
+  for drawing in both_views(tab, [0]) { expect drawing.faces_tinted(:red) == [] }
 }
 
 fn is_inked(drawing: Drawing, face: Face, fifths: F64, radius: F64) -> Bool {

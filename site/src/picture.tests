@@ -1,0 +1,92 @@
+// These read the letters from both canvases while the net is folded.
+import test_tabs { BrowserTab, css, wait }
+import ./camera { admiring_tilt, seated }
+import ./helpers { shown, solved_on }
+import ./letter_reader { Alphabet, learn_alphabet }
+import ./net { folds_for }
+import ./page_helpers { answers, drawing_of, flat_view, open_large, write }
+import ./scene { camera_showing }
+import ./shape { Edge, edges_of, faces, sides }
+
+with test_tabs
+
+// Follows the page's camera, to know where on the folding view each bead is.
+data Onlooker { tab: BrowserTab, alphabet: Alphabet, folds: Folds, camera: Camera }
+
+// Solves the first faces of Gentle ball 1. The reload puts the camera in a known place.
+fn Onlooker.after_solving(count: Int) -> Onlooker {
+  tab = open_large()
+  alphabet = learn_alphabet(tab)
+  tab.visit("/?level=gentle&ball=1")
+
+  // The tenth word also finishes the last two faces.
+  for answer in answers[..min(count, 10)] { write(tab, answer) }
+  tab.reload()
+  wait(100ms)
+  folds = folds_for(faces[..count])
+  camera = match Face.of(count) {
+    some(selected) => camera_showing(selected, folds, seated)
+    none => Camera { ..seated, tilt: admiring_tilt }
+  }
+
+  Onlooker { tab, alphabet, folds, camera }
+}
+
+fn Onlooker.pick(edit self, face: Face) {
+  @tab.click(css("li:nth-child({face + 1}) button"))
+  @camera = camera_showing(face, @folds, @camera)
+}
+
+// Gives the face's letters in the flat view, and then in the folding one.
+fn Onlooker.read(self, face: Face) -> (Text, Text) {
+  wait(100ms)
+  folding_view = drawing_of(@tab, "folding", @folds, @camera)
+  (@alphabet.read(flat_view(@tab), face), @alphabet.read(folding_view, face))
+}
+
+test "both views have every face's letters, on a bowl and on the closed ball" {
+  set_time_limit(240s)
+  count = each(7, 12)
+  game = solved_on(faces[..count])
+  var onlooker = Onlooker.after_solving(count)
+  var edges_read = Set<Edge>()
+  for face in faces {
+    onlooker.pick(face)
+    (flat, folded) = onlooker.read(face)
+    expect flat == shown(game, face)
+    for side in sides.filter(side => folded[side] != '_') {
+      expect folded[side] == flat[side]
+      edges_read.add(edges_of(face)[side])
+    }
+  }
+
+  expect edges_read.size == 30
+}
+
+test "both views of a bowl follow a word as it's typed and cleared, and a hint" {
+  set_time_limit(240s)
+  var onlooker = Onlooker.after_solving(6)
+  onlooker.pick(8)
+  expect onlooker.read(8) == ("CO..L", "CO..L")
+  onlooker.tab.type("Word", "cor")
+  expect onlooker.read(8) == ("COR.L", "COR.L")
+  onlooker.tab.type("Word", "coqzl")
+  expect onlooker.read(8) == ("COQZL", "COQZL")
+  onlooker.tab.press("escape")
+  expect onlooker.read(8) == ("CO..L", "CO..L")
+
+  // This R is the last letter of ORDER, so another hinge folds, and the C goes behind a nearer
+  // face.
+  onlooker.tab.click("Hint")
+  onlooker.folds = folds_for([0, 1, 2, 3, 4, 5, 7])
+  onlooker.camera = camera_showing(8, onlooker.folds, onlooker.camera)
+  expect onlooker.read(8) == ("COR.L", "_OR.L")
+}
+
+// The reader learns from the page, so by itself it wouldn't notice if every letter were flipped.
+test "letters are upright, and aren't mirrored" {
+  set_time_limit(120s)
+  letter = learn_alphabet(open_large()).glyphs.get("L") else panic("it was typed")
+  expect letter.ink_where(point => point.x < 0.0 and point.y > 0.0) > 4.0
+  expect letter.ink_where(point => point.x > 0.0 and point.y < 0.0) < 0.5
+}
