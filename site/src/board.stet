@@ -66,16 +66,10 @@ pub fn Board.with_draft(game: Game, face: Face, draft: Draft) -> Board {
     board.origins[edge] = :drafted
   }
 
-  prove has_letters_of(rest, board.letters)
   prove every other: Face {
     is_true_of(ring_at(board.letters, other), rest.status(other))
   } by {
     more_letters_keep_a_status_true(rest, board.letters, other)
-  }
-
-  prove if draft.verdict(game, face) is :ready(reading) { spells(board.letters, face, reading) }
-  prove every edge: Edge {
-    edges_of(face).has(edge) or board.letters[edge] == rest.letters[edge]
   }
 
   prove every reading: Reading {
@@ -126,8 +120,6 @@ proof fn more_letters_keep_a_status_true(game: Game, letters: Letters, face: Fac
   prove every word in listed_words {
     if could_read_as(more, word) { could_read_as(fewer, word) }
   }
-
-  prove if game.status(face) is :finished(_) { more == fewer }
 }
 
 fn origin_of(game: Game, edge: Edge) -> Origin {

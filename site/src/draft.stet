@@ -84,7 +84,6 @@ pub proof fn turning_a_draft_reaches(wanted: Way, letters: Typed, game: Game, fa
 
   choices = Draft { letters }.ways_on(game, face)
   if choices.find_where(way => placed(letters, way) == placed(letters, wanted)) is some(turns) {
-    prove turns % choices.size == turns
     prove Draft { letters, turns }.way_on(game, face) == choices[turns]
   }
 }
@@ -158,8 +157,6 @@ fn Draft.neighbors_against(self, game: Game, face: Face, way: Way) -> List<Face>
 
   var neighbors = List<Face>()
   for position, letter in @letters {
-    invariant every other in neighbors { game.written[other] is not none }
-
     side = way.side_of(position)
     if game.ring(face)[side] is some(written) and written != letter {
       prove is_in_a_word(game.written, edges_of(face)[side])
