@@ -166,9 +166,8 @@ pub fn Game.with_hint(self, face: Face) -> Game? {
   differing = edges_of(face).filter(edge => @letters[edge] != @puzzle.hidden.letters[edge])
   chosen = try differing.min_by(edge => @letters[edge] is none)
   hinted = Game(@puzzle, @revealed_edges + [chosen], @written)
-  proof shared_words_give_shared_letters(hinted, self)
   prove @needs_hint(face, chosen)
-  prove reveals(self, chosen, hinted)
+  proof a_hint_drops_only_the_words_through_it(self, chosen, hinted)
   hinted
 }
 
@@ -204,6 +203,11 @@ pub fn Game.status(self, face: Face) -> Status {
 
   claim if is_right_so_far { result is not :impossible }
 
+  // An impossible face is never a dead end, since it has a wrong letter that can be erased.
+  claim if result is :impossible {
+    any edge in edges_of(face) { not @is_right(edge) and is_in_a_word(@written, edge) }
+  }
+
   prove reads_as(ring_at(@puzzle.hidden.letters, face), @puzzle.hidden.answers[face])
   prove if is_right_so_far { could_read_as(@ring(face), @puzzle.hidden.answers[face]) }
 
@@ -235,6 +239,27 @@ pub proof fn writing_gives(letters: Letters, game: Game, face: Face, reading: Re
 
   if game.with_word(face, reading) is some(next) {
     a_word_settles_its_face(letters, next.letters, face, reading)
+  }
+}
+
+proof fn a_hint_drops_only_the_words_through_it(before: Game, edge: Edge, after: Game) {
+  require after.puzzle == before.puzzle and after.revealed_edges == before.revealed_edges + [edge]
+  require not before.is_right(edge)
+  require every face: Face { is_kept_if_playable(after, face, before.written[face]) }
+  claim reveals(before, edge, after)
+
+  shared_words_give_shared_letters(after, before)
+
+  // The hint is the only new letter, so it's the only one that a word can clash with.
+  prove after.letters[edge] != before.letters[edge]
+  prove every other: Edge {
+    other == edge or after.letters[other] is none or after.letters[other] == before.letters[other]
+  }
+
+  prove every face: Face {
+    if not edges_of(face).has(edge) and before.written[face] is some(reading) {
+      fits(after.ring(face), reading.word, reading.way)
+    }
   }
 }
 

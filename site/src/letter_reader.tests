@@ -78,7 +78,9 @@ pub fn learn_alphabet(tab: BrowserTab) -> Alphabet {
   for typed in ["ABCDE", "FGHIJ", "KLMNO", "PQRST", "UVWXY", "Z"] {
     tab.type("Word", typed)
     wait(100ms)
-    for side in 0..typed.size { glyphs[typed[side..side + 1]] = glyph_on(drawing, beads[side]) }
+    for side in 0..typed.size {
+      glyphs[typed[side..side + 1]] = glyph_on(drawing, beads[side])
+    }
   }
 
   Alphabet { glyphs }

@@ -85,6 +85,13 @@ pub fn first_way(ring: Ring, word: Word) -> Way? {
   claim (result is not none) == could_read_as(ring, word)
   claim if result is some(way) { fits(ring, word, way) }
 
+  // The proof is far quicker when it's told where the word starts.
+  prove every way: Way {
+    if fits(ring, word, way) { could_read_as(ring, word) }
+  } by {
+    cases way.start
+  }
+
   ways.first_where(way => fits(ring, word, way))
 }
 

@@ -108,6 +108,8 @@ spec fn has_own_beads(panel: Panel) -> Bool {
 }
 
 fn panel_for(face: Face, placements: [Placement], lens: Lens) -> Panel {
+  claim result.face == face and has_own_beads(result)
+
   placement = placements[face]
   center = lens.project(placement.at)
   corners = sides.map(side => net.corner(placement, side))
