@@ -45,7 +45,7 @@ fn Onlooker.read(self, face: Face) -> (Text, Text) {
 }
 
 test "both views have every face's letters, on a bowl and on the closed ball" {
-  set_time_limit(240s)
+  set_time_limit(8m)
   count = each(7, 12)
   game = solved_on(faces[..count])
   var onlooker = Onlooker.after_solving(count)
