@@ -92,6 +92,19 @@ test "two tabs can play one ball, and neither undoes the other's words" {
   expect text_of(first, "li .word") == "SPICE | SCARF" and first.is_disabled("Undo")
 }
 
+// A tab that's frozen, or in the back/forward cache, doesn't hear what other tabs save.
+test "a tab that has been asleep doesn't erase the words that another wrote meanwhile" {
+  other = open_tab("/", browser: "other")
+  write(other, "spice")
+  write(other, "scarf")
+  tab = open_tab("/")
+  tab.store(:local, "shelf", other.stored(:local, "shelf"), is_heard: false)
+  tab.press_in("Word", "up")
+  write(tab, "tease")
+  tab.reload()
+  expect text_of(tab, "li .word").starts_with("SPICE | SCARF")
+}
+
 test "a saved word that isn't listed is dropped" {
   tab = open_tab("/")
   write(tab, "spice")
