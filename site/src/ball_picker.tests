@@ -1,6 +1,10 @@
+import json
 import test_tabs { BrowserTab, css, open_blank_tab, open_tab }
+import ./helpers { hidden_reading }
 import ./page_helpers { text_of, write }
+import ./puzzle { Puzzle }
 import ./shape { faces }
+import ./shelf { SavedGame, Shelf }
 
 with test_tabs
 
@@ -103,6 +107,44 @@ test "a tab that has been asleep doesn't erase the words that another wrote mean
   write(tab, "tease")
   tab.reload()
   expect text_of(tab, "li .word").starts_with("SPICE | SCARF")
+}
+
+fn saved_shelf(tab: BrowserTab) -> Shelf {
+  json.decode<Shelf>(tab.stored(:local, "shelf") else panic("a game was saved"))
+}
+
+test "no control loses a word or a hint that its tab hasn't seen, on this ball or another" {
+  set_time_limit(120s)
+  controls: List<Text> = each(
+    ["Write"],
+    ["Erase", "Erase"],
+    ["Erase", "Turn"],
+    ["Undo"],
+    ["Hint"],
+    ["Next ball"],
+    ["Start over", "Erase them"],
+  )
+  tab = open_tab("/")
+  row = css("li:nth-child(8) button")
+  tab.click(row)
+  write(tab, "delve")
+  tab.click(row)
+  tab.type("Word", "order")
+
+  var shelf = saved_shelf(tab)
+  puzzles = [Puzzle(PuzzleId { number: 1 }), Puzzle(PuzzleId { number: 2 })]
+  shelf.games = puzzles.map(puzzle => {
+    var written = copy shelf.resume(puzzle).written
+    written[4] = hidden_reading(puzzle, 4)
+    SavedGame { id: puzzle.id, revealed_edges: [29], written }
+  })
+
+  tab.store(:local, "shelf", json.encode(shelf), is_heard: false)
+  for control in controls { tab.click(control) }
+  for puzzle in puzzles {
+    game = saved_shelf(tab).resume(puzzle)
+    expect game.written[4] == hidden_reading(puzzle, 4) and game.revealed_edges.has(29)
+  }
 }
 
 test "a saved word that isn't listed is dropped" {
