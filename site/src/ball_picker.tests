@@ -105,8 +105,24 @@ test "a tab that has been asleep doesn't erase the words that another wrote mean
   tab.store(:local, "shelf", other.stored(:local, "shelf"), is_heard: false)
   tab.press_in("Word", "up")
   write(tab, "tease")
+  expect text_of(tab, "li .word") == "SPICE | SCARF"
+  expect tab.is_visible("Another tab had changed this ball. It's up to date now, so try again.")
+  tab.press("enter")
   tab.reload()
-  expect text_of(tab, "li .word").starts_with("SPICE | SCARF")
+  expect text_of(tab, "li .word") == "SPICE | SCARF | TEASE"
+}
+
+test "a change that was missed on another ball doesn't hold up this one" {
+  tab = open_tab("/")
+  write(tab, "spice")
+  var shelf = saved_shelf(tab)
+  shelf.games.push(SavedGame { ..shelf.games[0], id: PuzzleId { number: 2 } })
+  tab.store(:local, "shelf", json.encode(shelf), is_heard: false)
+  write(tab, "scarf")
+  expect text_of(tab, "li .word") == "SPICE | SCARF"
+  tab.click("Undo")
+  tab.click("Undo")
+  expect saved_shelf(tab).games == shelf.games[1..]
 }
 
 fn saved_shelf(tab: BrowserTab) -> Shelf {
@@ -160,10 +176,24 @@ test "a saved word that isn't listed is dropped" {
 
 test "the game can be played when nothing can be read or saved" {
   tab = open_blank_tab()
-  tab.store(:local, "shelf", "nonsense")
+  if each(true, false) { tab.store(:local, "shelf", "nonsense") }
   tab.visit("/")
   tab.set_storage_full(true)
   write(tab, "spice")
   write(tab, "scarf")
   expect text_of(tab, "li .word") == "SPICE | SCARF"
+}
+
+test "words that couldn't be saved stay through a change of ball, and are saved once there's room" {
+  tab = open_tab("/")
+  write(tab, "spice")
+  tab.set_storage_full(true)
+  write(tab, "scarf")
+  tab.click("Next ball")
+  tab.click("Previous ball")
+  write(tab, "proof")
+  tab.set_storage_full(false)
+  write(tab, "crime")
+  tab.reload()
+  expect text_of(tab, "li .word") == "SPICE | SCARF | PROOF | CRIME"
 }

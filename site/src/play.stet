@@ -58,16 +58,20 @@ fn first_unfinished(resumed: Game) -> Face {
 
 pub fn open(id: PuzzleId) {
   if id == @game.puzzle.id { return }
-  begin(@shelf.value.resume(Puzzle(id)))
+  puzzle = Puzzle(id)
+  @game = @shelf.change(it => it.open(puzzle))
+  begin()
   router.replace(link_to(id))
 }
 
-pub fn start_over() { begin(Game(@game.puzzle)) }
+pub fn start_over() {
+  if change_to(Game(@game.puzzle)) { begin() }
+}
 
-fn begin(take next: Game) {
+fn begin() {
   @history.clear()
-  select(first_unfinished(next))
-  change_to(next)
+  @draft = Draft {}
+  select(first_unfinished(@game))
 }
 
 fn follow_other_tab() {
@@ -91,7 +95,7 @@ pub fn set_draft(text: Str) {
 // Moves on to the next face, unless the word has left a neighbor with no word to take.
 pub fn write_draft() {
   :ready(reading) = @draft.verdict(@game, @selected) else return
-  write(reading)
+  if not write(reading) { return }
   if not @board.impossible_neighbors(@selected).is_empty() { return }
   if @board.next_unfinished(@selected) is some(next) { select(next) }
 }
@@ -111,37 +115,46 @@ pub fn erase() {
 pub fn take_back() {
   var written = copy @game.written
   if not @history.undo(edit written) { return }
-  if faces.first_where(face => written[face] != @game.written[face]) is some(changed) {
-    select(changed)
-  }
-
-  change_to(Game(@game.puzzle, @game.revealed_edges, written))
+  changed = faces.first_where(face => written[face] != @game.written[face])
+    else panic("only a move that changes a word is recorded")
+  if change_to(Game(@game.puzzle, @game.revealed_edges, written)) { select(changed) }
 }
 
 // The words from before a hint may clash with it, so Undo doesn't go back past one.
 pub fn take_hint() {
   hinted = @game.with_hint(@selected) else return
+  before = copy @game.written
+  if not change_to(hinted) { return }
+  @history.clear()
   for face in faces {
-    if @game.written[face] is some(reading) and hinted.written[face] is none {
+    if before[face] is some(reading) and @game.written[face] is none {
       toasts.show("{spell(reading.word)} clashed with the hint, and was erased.")
     }
   }
-
-  @history.clear()
-  change_to(hinted)
 }
 
-fn write(reading: Reading) {
+fn write(reading: Reading) -> ignorable Bool {
   make_move(@game.with_word(@selected, reading) else panic("the word was found to fit"))
 }
 
-fn make_move(take next: Game) {
-  if next.written != @game.written { @history.record(@game.written) }
-  change_to(next)
+fn make_move(take next: Game) -> ignorable Bool {
+  before = copy @game.written
+  if not change_to(next) { return false }
+  if @game.written != before { @history.record(before) }
+  true
 }
 
-fn change_to(take next: Game) {
-  @shelf.change(it => it.put(next))
+// A tab that has been frozen doesn't hear other tabs. If it has missed a change to this ball, it
+// catches up in place of making the move, and this returns false.
+fn change_to(take next: Game) -> Bool {
+  seen = copy @game
+  if not @shelf.change(it => it.save_move(seen, next)) {
+    follow_other_tab()
+    toasts.show("Another tab had changed this ball. It's up to date now, so try again.")
+    return false
+  }
+
   @game = next
   @draft = Draft {}
+  true
 }

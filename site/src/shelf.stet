@@ -10,7 +10,28 @@ SavedGame is Json
 pub data Shelf { last_played: PuzzleId = PuzzleId {}, games: List<SavedGame> = [] }
 Shelf is Json
 
-pub fn Shelf.put(edit self, game: Game) {
+// Returns the puzzle's game, and remembers it as the last one played.
+pub fn Shelf.open(edit self, take puzzle: Puzzle) -> Game {
+  claim result == @resume(puzzle) and @last_played == puzzle.id and @games == old @games
+
+  @last_played = puzzle.id
+  @resume(puzzle)
+}
+
+// Saves a move from the game that the player saw. Returns false if the shelf no longer has that
+// one.
+pub fn Shelf.save_move(edit self, seen: Game, next: Game) -> Bool {
+  // Nobody's move replaces work that they haven't seen, on this ball or on another.
+  claim result == (old @resume(next.puzzle) == seen)
+  claim if result { @resume(next.puzzle) == next } else { identical(self, old self) }
+  claim every other: PuzzleId { other == next.puzzle.id or @find(other) == old @find(other) }
+
+  if @resume(next.puzzle) != seen { return false }
+  @put(next)
+  true
+}
+
+fn Shelf.put(edit self, game: Game) {
   // The ball that's being played comes back just as it was left.
   claim @last_played == game.puzzle.id and @resume(game.puzzle) == game
 
