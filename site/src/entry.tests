@@ -50,6 +50,21 @@ test "a word that leaves its neighbor impossible is flagged, until it's erased" 
   expect flat_view(tab).faces_tinted(:paper).size == 11
 }
 
+// NIECE shares only a starting letter with face 2.
+test "a right word isn't blamed for a face that another word made impossible" {
+  tab = open_tab("/")
+  write(tab, "juice")
+  flat_view(tab).click(5)
+  write(tab, "niece")
+  moved_to = text_of(tab, "#clue .pentagon")
+  flat_view(tab).click(5)
+  expect text_of(tab, "#advice") == "NIECE is written here. Type to replace it."
+  expect moved_to == "7"
+  flat_view(tab).click(1)
+  expect text_of(tab, "#advice")
+    == "No listed word fits, at any turn or in either direction. Rethink face 1."
+}
+
 test "a half-typed word doesn't follow the player to another face" {
   tab = open_tab("/")
   tab.type("Word", "spi")
