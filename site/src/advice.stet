@@ -1,9 +1,10 @@
 // The sentence under the field, which says how things stand on the selected face.
+import ./blame { blocked_by, remedies }
 import ./board { Board }
 import ./draft { Draft }
 import ./game { Game }
 import ./ring { count_fitting }
-import ./shape { Face, neighbors, number_of, side_count }
+import ./shape { Face, number_of, side_count }
 import ./words { listed_words, spell }
 
 pub data Advice { text: Text, is_warning: Bool = false }
@@ -13,15 +14,12 @@ fn warning(text: Str) -> Advice { Advice { text, is_warning: true } }
 pub fn about_face(game: Game, board: Board, face: Face) -> Advice {
   match board.statuses[face] {
     :open => Advice { text: "{words_that_fit(game, face)}. Type a word, and it finds its place." }
-    :impossible => {
-      written = neighbors(face).filter(other => game.written[other] is not none)
-      warning(
-        "No listed word fits, at any turn or in either direction. Rethink {name_faces(written, "or")}."
-      )
-    }
+    :impossible => warning(
+      "No listed word fits, at any turn or in either direction. Rethink {name_remedy(game, face)}."
+    )
     :finished(reading) => {
       word = spell(reading.word)
-      blocked = board.impossible_neighbors(face)
+      blocked = blocked_by(game, face)
       if game.written[face] is none {
         return Advice { text: "The letters here already spell {word}." }
       }
@@ -57,6 +55,13 @@ pub fn about_draft(game: Game, draft: Draft, face: Face) -> Advice {
 pub fn words_that_fit(game: Game, face: Face) -> Text {
   count = count_fitting(game.ring(face), listed_words)
   if count == 1 { "1 listed word fits" } else { "{count.with_commas()} listed words fit" }
+}
+
+// If erasing one word would do, this names each one that would. Otherwise it names one set.
+fn name_remedy(game: Game, face: Face) -> Text {
+  choices = remedies(game, face)
+  if choices[0].size > 1 { return name_faces(choices[0], "and") }
+  name_faces(choices.map(erased => erased[0]), "or")
 }
 
 // Gives "face 2", "faces 2 and 5", "face 2, 5 or 6" and the like.

@@ -1,4 +1,4 @@
-import ./helpers { Move, played }
+import ./helpers { Move, after_writing, first_game, played }
 import ./puzzle { PuzzleId }
 import ./shape { faces }
 
@@ -50,4 +50,9 @@ test "a word is blamed for just the faces that erasing it would free" (
     expect faces_named(about_face(game, board, face))
       == stuck.filter(other => not is_stuck(game.without_word(face), other))
   }
+}
+
+test "two words that each leave a face impossible are named together" {
+  game = after_writing(after_writing(first_game(), 0, "juice"), 7, "medal")
+  expect about_face(game, Board(game), 1).text.ends_with("Rethink faces 1 and 8.")
 }

@@ -4,7 +4,7 @@ import ./ball { Letters, ring_at }
 import ./draft { Draft }
 import ./game { Game, spells, writing_gives }
 import ./ring { Reading, Ring, Status, Way, could_read_as, reads_as }
-import ./shape { Edge, Face, edge_count, edges_of, face_count, faces, neighbors }
+import ./shape { Edge, Face, edge_count, edges_of, face_count, faces }
 import ./words { Letter, listed_words }
 
 // Where an edge's letter came from.
@@ -134,10 +134,6 @@ pub fn Board.finished_faces(self) -> List<Face> {
   claim every face: Face { result.has(face) == (@statuses[face] is :finished(_)) }
 
   faces.filter(face => @statuses[face] is :finished(_))
-}
-
-pub fn Board.impossible_neighbors(self, face: Face) -> List<Face> {
-  neighbors(face).filter(other => @statuses[other] is :impossible)
 }
 
 pub fn Board.next_unfinished(self, after: Face) -> Face? {

@@ -40,7 +40,7 @@ view Rules() {
     </li>
     <li>
       <b>"A red face is impossible."</b>
-      " No listed word fits it, so one of its neighbors has to change."
+      " No listed word fits it, so at least one of its neighbors has to change."
     </li>
   </ul>
 }

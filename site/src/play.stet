@@ -3,6 +3,7 @@ import router
 import storage
 import extra/undo
 import widgets/toasts
+import ./blame { blocked_by }
 import ./board { Board }
 import ./draft { Draft, turned_word }
 import ./game { Game, Written }
@@ -96,7 +97,7 @@ pub fn set_draft(text: Str) {
 pub fn write_draft() {
   :ready(reading) = @draft.verdict(@game, @selected) else return
   if not write(reading) { return }
-  if not @board.impossible_neighbors(@selected).is_empty() { return }
+  if not blocked_by(@game, @selected).is_empty() { return }
   if @board.next_unfinished(@selected) is some(next) { select(next) }
 }
 
