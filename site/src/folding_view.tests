@@ -39,6 +39,18 @@ test "a drag turns the model and selects nothing, and a click then finds the fac
   expect turned.faces_tinted(:amber) == [11] and flat_view(tab).faces_tinted(:amber) == [11]
 }
 
+test "Enter writes a word that was typed before the model was dragged" {
+  tab = open_tab("/")
+  tab.type("Word", "spice")
+  tab.point_at(stage, 300.0, 250.0)
+  tab.pointer_down()
+  tab.point_at(stage, 500.0, 280.0)
+  tab.pointer_up()
+  expect text_of(tab, "#advice") == "SPICE fits. Press Enter to write it."
+  tab.press("enter")
+  expect text_of(tab, "li .word") == "SPICE"
+}
+
 test "a touch that's interrupted selects nothing, and the next tap works" {
   tab = open_tab("/")
   center = drawing_of(tab, "folding", flat, seated).scene.panel_of(4).center
