@@ -149,3 +149,31 @@ test "Space reaches all ten ways on a blank face, before the word is written and
 
   expect drafted.size == 10 and turned == drafted
 }
+
+// Presses the keys on face 8, each after `move_focus`, and says how things stand after each.
+fn effects_of(tab: BrowserTab, keys: [Str], move_focus: fn()) -> List<Text> {
+  var effects = List<Text>()
+  for key in keys {
+    tab.click(css("li:nth-child(8) button"))
+    move_focus()
+    tab.press(key)
+    around = tab.attribute(css("li:nth-child(8) button"), "aria-description") else ""
+    effects.push("{key}: {tab.value("Word")}, {around}")
+  }
+
+  effects
+}
+
+test "a word's keys do the same after a click on the model or the background as in the field" {
+  set_time_limit(180s)
+  place = css(each(".folding-view", ".flat-view"))
+  keys = ["d", "escape", "d", "e", "l", "x", "backspace", "v", "e", "space", "enter", "space"]
+  tab = open_tab("/")
+  elsewhere = effects_of(tab, keys, () => {
+    tab.point_at(place, 20.0, 20.0)
+    tab.pointer_down()
+    tab.pointer_up()
+  })
+
+  expect elsewhere == effects_of(open_tab("/", browser: "other"), keys, () => {})
+}
