@@ -14,7 +14,13 @@ import ./picture { Picture, face_under }
 import ./play
 
 view Page() {
-  <div class="page dark" on.keydown={entry.catch_stray_letter(event)}>
+  <div
+    class="page dark"
+    on.keydown={
+      entry.catch_stray_letter(event)
+      entry.catch_word_key(event)
+    }
+  >
     <header>
       <hgroup>
         <h1>"Twelve Words " <em>"Make a Ball"</em></h1>

@@ -25,6 +25,22 @@ pub fn catch_stray_letter(event: KeyEvent) {
   focus_field()
 }
 
+// The word's other keys reach it from the model and the background too, but not from a button.
+pub fn catch_word_key(event: KeyEvent) {
+  if play.is_closed or not event.target_is_self or event.ctrl or event.meta or event.alt { return }
+  typed = spell(play.draft.letters)
+  match event.key {
+    " " if play.can_turn => play.turn()
+    "Enter" if play.is_drafting => play.write_draft()
+    "Escape" if play.is_drafting => play.set_draft("")
+    "Backspace" if play.is_drafting => play.set_draft(typed[..typed.size - 1])
+    else => return
+  }
+
+  event.prevent_default()
+  focus_field()
+}
+
 fn press_in_field(event: KeyEvent) {
   match event.key {
     " " => play.turn()

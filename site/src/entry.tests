@@ -177,3 +177,13 @@ test "a word's keys do the same after a click on the model or the background as 
 
   expect elsewhere == effects_of(open_tab("/", browser: "other"), keys, () => {})
 }
+
+test "a button keeps Enter and Space, while a word is being typed" {
+  tab = open_tab("/")
+  flat_view(tab).click(7)
+  for key in ["enter", "space"] {
+    tab.type("Word", "delve")
+    tab.press_in("Erase", key)
+    expect tab.value("Word") == "" and text_of(tab, "li .word") == ""
+  }
+}

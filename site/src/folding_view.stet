@@ -117,7 +117,10 @@ pub view FoldingView() {
     on.pointermove={drag(event)}
     on.pointerup={release(event)}
     on.pointercancel={@pointers.cancel(event)}
-    on.keydown={turn_by_key(event)}
+    on.keydown={
+      turn_by_key(event)
+      entry.catch_word_key(event)
+    }
   >
     if play.is_closed { <Confetti/> }
     <Picture
