@@ -5,9 +5,8 @@ import ./shape { Face, neighbors }
 // Returns the neighbors that are impossible, and wouldn't be without this face's word.
 pub fn blocked_by(game: Game, face: Face) -> List<Face> {
   rest = game.without_word(face)
-  neighbors(face).filter(
-    other => game.status(other) is :impossible and rest.status(other) is not :impossible
-  )
+  neighbors(face)
+    .filter(other => game.status(other) is :impossible and rest.status(other) is not :impossible)
 }
 
 // Returns each of the smallest sets of neighbors whose words, once erased, leave this face a word.
