@@ -3,7 +3,7 @@
 import test_tabs { BrowserTab, wait }
 import vectors { vec2 }
 import ./page_helpers { Drawing, flat_view }
-import ./scene { Bead, Pixel, Scene }
+import ./scene { Bead, Pixel }
 import ./shape { Face }
 
 const grid_size = 13
@@ -39,14 +39,6 @@ fn glyph_on(drawing: Drawing, bead: Bead) -> Glyph {
   contrasts = grid.map(point => (drawing.color_at(on_canvas(bead, point)).r - paper.r).abs())
   full_contrast = max(contrasts.max() else 0, 100)
   Glyph { ink: contrasts.map(contrast => F64(contrast) / F64(full_contrast)) }
-}
-
-// Whether a nearer face, other than one that shares the bead, hides some of it.
-fn is_covered(scene: Scene, face: Face, bead: Bead) -> Bool {
-  (grid + [clear_of_letter]).any(point => {
-    nearest = scene.face_at(on_canvas(bead, point * 1.25)) else face
-    not scene.panel_of(nearest).beads.any(other => other.edge == bead.edge)
-  })
 }
 
 // The browser moves a letter by up to a pixel, so ink only counts as extra if the other glyph has
@@ -86,15 +78,10 @@ pub fn learn_alphabet(tab: BrowserTab) -> Alphabet {
   Alphabet { glyphs }
 }
 
-// Gives the face's letters by side, with "_" for one that's covered and "?" for one that's unclear.
+// Gives the face's letters by side, with "?" for one that's unclear.
 pub fn Alphabet.read(self, drawing: Drawing, face: Face) -> Text {
   var text = ""
   for bead in drawing.scene.panel_of(face).beads {
-    if is_covered(drawing.scene, face, bead) {
-      text.add("_")
-      continue
-    }
-
     seen = glyph_on(drawing, bead)
     ranked = @glyphs.map((name, glyph) => (difference(glyph, seen), name)).sorted_by(pair => pair.0)
     text.add(if ranked[0].0 < 3.0 { ranked[0].1 } else { "?" })

@@ -6,7 +6,7 @@ import ./letter_reader { Alphabet, learn_alphabet }
 import ./net { folds_for }
 import ./page_helpers { answers, drawing_of, flat_view, open_large, write }
 import ./scene { camera_showing }
-import ./shape { Edge, edges_of, faces, sides }
+import ./shape { faces }
 
 with test_tabs
 
@@ -49,18 +49,10 @@ test "both views have every face's letters, on a bowl and on the closed ball" {
   count = each(7, 12)
   game = solved_on(faces[..count])
   var onlooker = Onlooker.after_solving(count)
-  var edges_read = Set<Edge>()
   for face in faces {
     onlooker.pick(face)
-    (flat, folded) = onlooker.read(face)
-    expect flat == shown(game, face)
-    for side in sides.filter(side => folded[side] != '_') {
-      expect folded[side] == flat[side]
-      edges_read.add(edges_of(face)[side])
-    }
+    expect onlooker.read(face) == (shown(game, face), shown(game, face))
   }
-
-  expect edges_read.size == 30
 }
 
 test "both views of a bowl follow a word as it's typed and cleared, and a hint" {
@@ -75,12 +67,11 @@ test "both views of a bowl follow a word as it's typed and cleared, and a hint" 
   onlooker.tab.press("escape")
   expect onlooker.read(8) == ("CO..L", "CO..L")
 
-  // This R is the last letter of ORDER, so another hinge folds, and the C goes behind a nearer
-  // face.
+  // This R is the last letter of ORDER, so another hinge folds.
   onlooker.tab.click("Hint")
   onlooker.folds = folds_for([0, 1, 2, 3, 4, 5, 7])
   onlooker.camera = camera_showing(8, onlooker.folds, onlooker.camera)
-  expect onlooker.read(8) == ("COR.L", "_OR.L")
+  expect onlooker.read(8) == ("COR.L", "COR.L")
 }
 
 // The reader learns from the page, so by itself it wouldn't notice if every letter were flipped.
