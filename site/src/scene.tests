@@ -47,6 +47,35 @@ test "nothing is cut off by the canvas" (finished: List<Face>, turn: i8, tilt: i
   }
 }
 
+// Takes a point of a round bead to where the pen puts it, which 1 / squash undoes.
+fn squashed(point: Pixel, lean: F64, squash: F64) -> Pixel {
+  narrow = vec2(lean.cos(), lean.sin())
+  point - narrow * (point.dot(narrow) * (1.0 - squash))
+}
+
+// Paints one pixel, farthest face first, and returns the bead that's left showing there.
+fn bead_showing(scene: Scene, pixel: Pixel) -> Bead? {
+  var showing: Bead? = none
+  for panel in scene.panels {
+    if panel.covers(pixel) { showing = none }
+    for bead in panel.beads {
+      if squashed(pixel - bead.center, bead.lean, 1.0 / bead.squash).length() <= bead.radius {
+        showing = bead
+      }
+    }
+  }
+
+  showing
+}
+
+fn is_letter_in_sight(scene: Scene, bead: Bead) -> Bool {
+  steps = [-0.5, -0.25, 0.0, 0.25, 0.5]
+  steps.all(x => steps.all(y => {
+    pixel = bead.center + squashed(vec2(x, y) * bead.radius, bead.lean, bead.squash)
+    bead_showing(scene, pixel)?.edge == bead.edge
+  }))
+}
+
 test "the camera can show any face, however the net is folded" (
   unfinished: List<Face>,
   face: Face,
@@ -57,4 +86,5 @@ test "the camera can show any face, however the net is folded" (
   scene = Scene(folds, camera_showing(face, folds, camera_from(turn, tilt)), size)
   expect scene.count_hidden(face) == 0 and scene.panel_of(face).facing > 0.6
   expect scene.face_at(scene.panel_of(face).center) == face
+  expect scene.panel_of(face).beads.all(bead => is_letter_in_sight(scene, bead))
 }
