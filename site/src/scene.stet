@@ -170,12 +170,49 @@ pub fn Scene.panel_of(self, face: Face) -> Panel {
   @panels.first_where(panel => panel.face == face) else panic("a scene has every face")
 }
 
-// Counts the face's letters that nearer faces hide.
-fn Scene.count_hidden(self, face: Face) -> Int {
-  own = @panel_of(face)
-  nearer = @panels.filter(panel => panel.distance < own.distance)
-  own.beads.count(bead => nearer.any(panel => panel.covers(bead.center.mix(own.center, 0.1))))
+fn distance_to_segment(pixel: Pixel, from: Pixel, to: Pixel) -> F64 {
+  if from == to { return (pixel - from).length() }
+  share = (pixel - from).dot(to - from) / (to - from).length_squared()
+  (pixel - from.mix(to, share.clamp(0.0, 1.0))).length()
 }
+
+// This takes a tilted bead to be a pill of the same length and width, which is slightly larger.
+fn Bead.comes_within(self, reach: F64, pixel: Pixel) -> Bool {
+  spine = vec2(-@lean.sin(), @lean.cos()) * (@radius * (1.0 - @squash))
+  distance_to_segment(pixel, @center - spine, @center + spine) < reach + @radius * @squash
+}
+
+fn Panel.comes_within(self, reach: F64, pixel: Pixel) -> Bool {
+  @covers(pixel)
+    or sides.any(
+      side => distance_to_segment(pixel, @corners[side], @corners[(side + 1) % side_count]) < reach
+    )
+}
+
+fn Bead.is_merged_with(self, other: Bead) -> Bool {
+  other.edge == @edge and (other.center - @center).length() < @radius * 0.01
+}
+
+// How far a letter reaches from its bead's center, in radii.
+const letter_reach = 0.75
+
+// Whether anything is painted over any part of the bead's letter. A merged bead is painted with
+// each of its faces, and it's the later time that counts.
+fn Scene.hides(self, bead: Bead) -> Bool {
+  reach = bead.radius * letter_reach
+  for panel in reverse @panels {
+    for other in reverse panel.beads {
+      if other.is_merged_with(bead) { return false }
+      if other.comes_within(reach, bead.center) { return true }
+    }
+
+    if panel.comes_within(reach, bead.center) { return true }
+  }
+
+  panic("the bead is in the scene")
+}
+
+fn Scene.count_hidden(self, face: Face) -> Int { @panel_of(face).beads.count(bead => @hides(bead)) }
 
 const comfortable_facing = 0.8
 
