@@ -142,18 +142,47 @@ fn Draft.explain_clash(self, game: Game, face: Face) -> Verdict {
     every other in blamed { other != face and game.written[other] is not none }
   }
 
+  // Those are just the neighbors in the way, at one of the places that the given letters allow.
+  claim if result is :clashes_with_words(blamed) {
+    any way: Way {
+      fits(given, @letters, way) and every other: Face {
+        blamed.has(other) == is_in_the_way(other, game.without_word(face), face, @letters, way)
+      }
+    }
+  }
+
   unplayed = Game(game.puzzle, game.revealed_edges)
-  blamed =
-    @ways_on(unplayed, face).map(way => @neighbors_against(game.without_word(face), face, way))
-  fewest = blamed.min_by(neighbors => neighbors.size) else return :clashes_with_given_letters
-  :clashes_with_words(fewest.sorted())
+  rest = game.without_word(face)
+  closest = @ways_on(unplayed, face).min_by(way => @neighbors_against(rest, face, way).size)
+    else return :clashes_with_given_letters
+  in_the_way = @neighbors_against(rest, face, closest).sorted()
+  prove fits(given, @letters, closest)
+  prove every other: Face {
+    in_the_way.has(other) == is_in_the_way(other, rest, face, @letters, closest)
+  }
+
+  :clashes_with_words(in_the_way)
+}
+
+// The other face shares an edge that has a different letter from the one that would be typed there.
+spec fn is_in_the_way(other: Face, game: Game, face: Face, letters: Typed, way: Way) -> Bool {
+  any position, letter in letters {
+    edge = edges_of(face)[way.side_of(position)]
+    other != face
+      and edges_of(other).has(edge)
+      and game.letters[edge] is not none
+      and game.letters[edge] != letter
+  }
 }
 
 fn Draft.neighbors_against(self, game: Game, face: Face, way: Way) -> List<Face> {
   proved require game.written[face] is none
   proved require fits(Game(game.puzzle, game.revealed_edges).ring(face), @letters, way)
   claim result.is_empty() == fits(game.ring(face), @letters, way)
-  claim every other in result { game.written[other] is not none }
+  claim every other in result { other != face and game.written[other] is not none }
+  claim every other: Face {
+    result.has(other) == is_in_the_way(other, game, face, @letters, way)
+  }
 
   var neighbors = List<Face>()
   for position, letter in @letters {
