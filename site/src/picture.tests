@@ -3,6 +3,7 @@ import test_tabs { BrowserTab, css, wait }
 import ./camera { admiring_tilt, seated }
 import ./helpers { shown, solved_on }
 import ./letter_reader { Alphabet, learn_alphabet }
+import ./motion
 import ./net { folds_for }
 import ./page_helpers { answers, drawing_of, flat_view, open_large, write }
 import ./scene { camera_showing }
@@ -72,6 +73,23 @@ test "both views of a bowl follow a word as it's typed and cleared, and a hint" 
   onlooker.folds = folds_for([0, 1, 2, 3, 4, 5, 7])
   onlooker.camera = camera_showing(8, onlooker.folds, onlooker.camera)
   expect onlooker.read(8) == ("COR.L", "COR.L")
+}
+
+test "both views have a face's letters in the middle of its fold" {
+  set_time_limit(240s)
+  tab = open_large()
+  alphabet = learn_alphabet(tab)
+  tab.visit("/?level=gentle&ball=1")
+  tab.set_reduced_motion(false)
+  tab.set_frame_rate(10)
+  for answer in answers[..2] { write(tab, answer) }
+
+  // Seven frames come in this time, of the eleven that the fold takes.
+  wait(650ms)
+  partway = motion.eased(motion.advance_folds(net.flat, folds_for([0, 1]), 0.7))
+  for drawing in [flat_view(tab), drawing_of(tab, "folding", partway, seated)] {
+    expect alphabet.read(drawing, 1) == "SCARF"
+  }
 }
 
 // The reader learns from the page, so by itself it wouldn't notice if every letter were flipped.
