@@ -1,4 +1,4 @@
-import test_tabs { css, open_blank_tab, open_tab }
+import test_tabs { BoundingBox, css, open_blank_tab, open_tab }
 import ./page_helpers { flat_view }
 import ./shape { faces }
 
@@ -29,6 +29,24 @@ test "the page fits phones, tablets and laptops, with the field on the first scr
   tab.visit("/")
   field = tab.bounding_box("Word")
   expect not tab.overflows_horizontally(css("html")) and field.y + field.height < F64(height)
+}
+
+test "the flat view's caption is clear of its letters, in a window of any shape" {
+  set_time_limit(120s)
+  tab = open_tab("/")
+  for width in [320, 390, 600, 844, 1024, 1366] {
+    for height in [390, 640, 700, 800, 1100] {
+      tab.resize(width, height)
+      canvas = tab.bounding_box(css("#flat"))
+      caption = tab.bounding_box(css(".flat-view .caption"))
+      covered = flat_view(tab).scene.panels.flat_map(panel => panel.beads).count(bead => {
+        (x, y) = (canvas.x + bead.center.x - bead.radius, canvas.y + bead.center.y - bead.radius)
+        caption.overlaps(BoundingBox { x, y, width: 2.0 * bead.radius, height: 2.0 * bead.radius })
+      })
+
+      expect (width, height, covered) == (width, height, 0)
+    }
+  }
 }
 
 test "nothing that a player does makes the page panic" {
