@@ -103,6 +103,9 @@ aside { padding: 0.6rem }
   pointer-events: none;
 }
 
+/* The flat net leaves its top right corner free, however small it's drawn. */
+.flat-view .caption { inset-block: 0 auto; line-height: 1 }
+
 /* A canvas is out of the flow, so that the size of its bitmap can't change the layout. */
 canvas {
   position: absolute;
