@@ -153,9 +153,10 @@ fn Draft.explain_clash(self, game: Game, face: Face) -> Verdict {
 
   unplayed = Game(game.puzzle, game.revealed_edges)
   rest = game.without_word(face)
-  closest = @ways_on(unplayed, face).min_by(way => @neighbors_against(rest, face, way).size)
-    else return :clashes_with_given_letters
-  in_the_way = @neighbors_against(rest, face, closest).sorted()
+  clashes = @ways_on(unplayed, face).map(way => (way, @neighbors_against(rest, face, way)))
+  (closest, fewest) =
+    clashes.min_by(((_, neighbors)) => neighbors.size) else return :clashes_with_given_letters
+  in_the_way = fewest.sorted()
   prove fits(given, @letters, closest)
   prove every other: Face {
     in_the_way.has(other) == is_in_the_way(other, rest, face, @letters, closest)
