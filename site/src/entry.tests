@@ -19,6 +19,16 @@ test "a word is typed and written, and the next face is selected" {
   expect flat_view(tab).faces_tinted(:colored) == [0]
 }
 
+test "each of the ten words that the owner added can be written" {
+  set_time_limit(120s)
+  tab = open_tab("/?level=tricky&ball=1")
+  for word in "ADMIN ALINE ATRIA NAANS OATER RAITA RECON REDOS TESLA UNBOX".words() {
+    tab.click(css("li:nth-child(4) button"))
+    write(tab, word)
+    expect text_of(tab, "li:nth-child(4) .word") == word
+  }
+}
+
 test "a word that can't be written says why, and stays in the field" {
   tab = open_tab("/")
   write(tab, "spice")

@@ -224,3 +224,4 @@ WOWED WRACK WRAPS WRATH WREAK WRECK WRENS WREST WRIER WRING WRITS WRONG WROTE WR
 XENON XYLEM YAHOO YANKS YARDS YARNS YAWED YAWLS YAWNS YEARN YEARS YELLS YELPS YESES YETIS YIKES
 YODEL YOGIS YOKED YOKEL YOKES YOLKS YOURS YOUTH YOWLS YUCCA YUCKY YUMMY YURTS ZEROS ZESTS ZESTY
 ZILCH ZINCS ZINGS ZIPPY ZONAL ZONED ZONES ZOOMS
+ADMIN ALINE ATRIA NAANS OATER RAITA RECON REDOS TESLA UNBOX
