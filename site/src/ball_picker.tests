@@ -1,7 +1,7 @@
 import json
 import test_tabs { BrowserTab, css, open_blank_tab, open_tab }
 import ./helpers { hidden_reading }
-import ./page_helpers { text_of, write }
+import ./page_helpers { letters_on, text_of, write }
 import ./puzzle { Puzzle }
 import ./shape { faces }
 import ./shelf { SavedGame, Shelf }
@@ -41,16 +41,7 @@ test "a link opens its ball, and a broken link opens the first" {
   expect text_of(tab, "#clue") == "1 Any word that fits" and tab.is_disabled("Next ball")
 }
 
-// Each face's letters as the list gives them, with a dot for a blank.
-fn listed_letters(tab: BrowserTab) -> Text {
-  rings = faces.map(face => {
-    row = css("li:nth-child({face + 1}) button")
-    said = tab.attribute(row, "aria-description") else panic("each row has one")
-    said.replace("Around it: ", "").replace("blank", ".").replace(", ", "")
-  })
-
-  rings.join(" ")
-}
+fn listed_letters(tab: BrowserTab) -> Text { faces.map(face => letters_on(tab, face)).join(" ") }
 
 // The page's search runs as JavaScript, and the one in puzzle.tests doesn't.
 test "a link gives the same ball in the browser, whichever was played there last" {

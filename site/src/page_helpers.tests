@@ -25,6 +25,24 @@ pub fn write(tab: BrowserTab, word: Str) {
 
 pub fn text_of(tab: BrowserTab, selector: Str) -> Text { tab.texts(css(selector)).join(" | ") }
 
+fn row_of(face: Face) -> Text { css("li:nth-child({face + 1}) button") }
+
+pub fn write_on(tab: BrowserTab, face: Face, word: Str) {
+  tab.press_in(row_of(face), "enter")
+  write(tab, word)
+}
+
+pub fn hint_on(tab: BrowserTab, face: Face) {
+  tab.press_in(row_of(face), "enter")
+  tab.click("Hint")
+}
+
+// The face's letters as the list gives them, with a dot for a blank.
+pub fn letters_on(tab: BrowserTab, face: Face) -> Text {
+  said = tab.attribute(row_of(face), "aria-description") else panic("each row has one")
+  said.replace("Around it: ", "").replace("blank", ".").replace(", ", "")
+}
+
 // One of the page's canvases, with where things should be on it.
 pub data Drawing { tab: BrowserTab, target: Text, scene: Scene }
 
