@@ -163,6 +163,14 @@ pub fn Game.with_hint(self, face: Face) -> Game? {
     if is_right and result is some(hinted) { hinted.written[other] == @written[other] }
   }
 
+  // A clue's answer on its own face is never erased, however it lies.
+  claim every other: Face {
+    answer = @puzzle.hidden.answers[other]
+    if @puzzle.id.level.has_clues and @written[other]?.word == answer and result is some(hinted) {
+      hinted.written[other]?.word == answer
+    }
+  }
+
   differing = edges_of(face).filter(edge => @letters[edge] != @puzzle.hidden.letters[edge])
   chosen = try differing.min_by(edge => @letters[edge] is none)
   hinted = Game(@puzzle, @revealed_edges + [chosen], @written)
