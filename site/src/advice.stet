@@ -1,11 +1,12 @@
-// The sentence under the field, which says how things stand on the selected face.
+// The sentence under the field, which says how things stand on the selected face, and the one
+// about the words that a hint turned.
 import ./blame { blocked_by, remedies }
 import ./board { Board }
 import ./draft { Draft }
 import ./game { Game }
 import ./ring { count_fitting }
 import ./shape { Face, number_of, side_count }
-import ./words { listed_words, spell }
+import ./words { Word, listed_words, spell }
 
 pub data Advice { text: Text, is_warning: Bool = false }
 
@@ -52,6 +53,11 @@ pub fn about_draft(game: Game, draft: Draft, face: Face) -> Advice {
   }
 }
 
+pub fn about_turned(turned: [Word]) -> Text {
+  verb = if turned.size == 1 { "was" } else { "were" }
+  "{in_a_row(turned.map(word => spell(word)), "and")} {verb} turned to fit the hint."
+}
+
 pub fn words_that_fit(game: Game, face: Face) -> Text {
   count = count_fitting(game.ring(face), listed_words)
   if count == 1 { "1 listed word fits" } else { "{count.with_commas()} listed words fit" }
@@ -66,10 +72,14 @@ fn name_remedy(game: Game, face: Face) -> Text {
 
 // Gives "face 2", "faces 2 and 5", "face 2, 5 or 6" and the like.
 fn name_faces(named: [Face], conjunction: Str) -> Text {
-  var numbers = named.sorted().map(face => "{number_of(face)}")
-  last = numbers.pop() else panic("there's a face to name")
-  if numbers.is_empty() { return "face {last}" }
-  "{if conjunction == "and" { "faces" } else { "face" }} {numbers.join(", ")} {conjunction} {last}"
+  numbers = named.sorted().map(face => "{number_of(face)}")
+  noun = if numbers.size > 1 and conjunction == "and" { "faces" } else { "face" }
+  "{noun} {in_a_row(numbers, conjunction)}"
+}
+
+fn in_a_row(take names: List<Text>, conjunction: Str) -> Text {
+  last = names.pop() else panic("there's something to name")
+  if names.is_empty() { last } else { "{names.join(", ")} {conjunction} {last}" }
 }
 
 expect name_faces([4, 1], "and") == "faces 2 and 5"

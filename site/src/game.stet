@@ -149,52 +149,7 @@ pub fn Game.with_word(self, face: Face, reading: Reading) -> Game? {
   game
 }
 
-// Reveals one of the hidden ball's letters, and drops any word that clashes with it. A wrong letter
-// comes before a blank. Returns none if the face already has all five of the hidden ball's letters.
-pub fn Game.with_hint(self, face: Face) -> Game? {
-  claim (result is none) == every edge in edges_of(face) { @is_right(edge) }
-  claim if result is some(hinted) {
-    any edge in edges_of(face) { @needs_hint(face, edge) and reveals(self, edge, hinted) }
-  }
-
-  // A hint never costs the player a word that was right.
-  claim every other: Face {
-    is_right = every edge in edges_of(other) { @is_right(edge) }
-    if is_right and result is some(hinted) { hinted.written[other] == @written[other] }
-  }
-
-  // A clue's answer on its own face is never erased, however it lies.
-  claim every other: Face {
-    answer = @puzzle.hidden.answers[other]
-    if @puzzle.id.level.has_clues and @written[other]?.word == answer and result is some(hinted) {
-      hinted.written[other]?.word == answer
-    }
-  }
-
-  differing = edges_of(face).filter(edge => @letters[edge] != @puzzle.hidden.letters[edge])
-  chosen = try differing.min_by(edge => @letters[edge] is none)
-  hinted = Game(@puzzle, @revealed_edges + [chosen], @written)
-  prove @needs_hint(face, chosen)
-  proof a_hint_drops_only_the_words_through_it(self, chosen, hinted)
-  hinted
-}
-
 spec fn Game.is_right(self, edge: Edge) -> Bool { @letters[edge] == @puzzle.hidden.letters[edge] }
-
-// The edge has a wrong letter, or it's blank and the face has no wrong letter.
-spec fn Game.needs_hint(self, face: Face, edge: Edge) -> Bool {
-  has_no_mistake = every other in edges_of(face) { @letters[other] is none or @is_right(other) }
-  not @is_right(edge) and (@letters[edge] is not none or has_no_mistake)
-}
-
-// This edge is the only new hint, and the words that ran through it are the only ones to go.
-spec fn reveals(before: Game, edge: Edge, after: Game) -> Bool {
-  after.puzzle == before.puzzle
-    and after.revealed_edges == before.revealed_edges + [edge]
-    and every face: Face {
-      after.written[face] == if edges_of(face).has(edge) { none } else { before.written[face] }
-    }
-}
 
 pub fn Game.status(self, face: Face) -> Status {
   claim (result is :impossible)
@@ -247,27 +202,6 @@ pub proof fn writing_gives(letters: Letters, game: Game, face: Face, reading: Re
 
   if game.with_word(face, reading) is some(next) {
     a_word_settles_its_face(letters, next.letters, face, reading)
-  }
-}
-
-proof fn a_hint_drops_only_the_words_through_it(before: Game, edge: Edge, after: Game) {
-  require after.puzzle == before.puzzle and after.revealed_edges == before.revealed_edges + [edge]
-  require not before.is_right(edge)
-  require every face: Face { is_kept_if_playable(after, face, before.written[face]) }
-  claim reveals(before, edge, after)
-
-  shared_words_give_shared_letters(after, before)
-
-  // The hint is the only new letter, so it's the only one that a word can clash with.
-  prove after.letters[edge] != before.letters[edge]
-  prove every other: Edge {
-    other == edge or after.letters[other] is none or after.letters[other] == before.letters[other]
-  }
-
-  prove every face: Face {
-    if not edges_of(face).has(edge) and before.written[face] is some(reading) {
-      fits(after.ring(face), reading.word, reading.way)
-    }
   }
 }
 

@@ -1,4 +1,5 @@
 import ./helpers { Move, after_move, after_writing, first_game, shown, solved_on }
+import ./hint { with_hint }
 import ./puzzle { PuzzleId }
 import ./ring { Way }
 import ./shape { faces }
@@ -41,12 +42,12 @@ test "a ring that spells two words reads as the one that was written" {
 
 test "a hint corrects a wrong letter first, and drops the word that had it" {
   game = after_writing(first_game(), 0, "slice")
-  hinted = game.with_hint(2) else panic("there's a hint")
+  hinted = with_hint(game, 2) else panic("there's a hint")
   expect (shown(game, 2), shown(hinted, 2)) == ("L..OR", "P..OR")
   expect shown(hinted, 0) == ".PIC." and hinted.written[0] is none
 }
 
-test "a face that's right has no hint to give" { expect solved_on([0]).with_hint(0) is none }
+test "a face that's right has no hint to give" { expect with_hint(solved_on([0]), 0) is none }
 
 test "a move loses no other word without cause, and leaves no stray letter" (
   id: PuzzleId,
@@ -58,9 +59,8 @@ test "a move loses no other word without cause, and leaves no stray letter" (
     for face in faces.filter(face => next.written[face] != game.written[face]) {
       expect match move {
         :guess(moved, _) | :answer(moved) | :erase(moved) => face == moved
-        :hint(_) => next.revealed_edges.any(
-          edge => edges_of(face).has(edge) and next.letters[edge] != game.letters[edge]
-        )
+        :hint(_) => edges_of(face)
+          .any(edge => next.letters[edge] is not none and next.letters[edge] != game.letters[edge])
       }
     }
 

@@ -1,5 +1,6 @@
 import ./ball { ring_at }
 import ./game { Game }
+import ./hint { with_hint }
 import ./puzzle { Puzzle, PuzzleId }
 import ./ring { Reading, first_way }
 import ./shape { Face }
@@ -50,7 +51,7 @@ pub fn after_move(game: Game, move: Move) -> Game {
     }
     :answer(face) => game.with_word(face, hidden_reading(game.puzzle, face)) else game
     :erase(face) => game.without_word(face)
-    :hint(face) => game.with_hint(face) else game
+    :hint(face) => with_hint(game, face) else game
   }
 }
 

@@ -3,10 +3,12 @@ import router
 import storage
 import extra/undo
 import widgets/toasts
+import ./advice { about_turned }
 import ./blame { blocked_by }
 import ./board { Board }
 import ./draft { Draft, turned_word }
 import ./game { Game, Written }
+import ./hint { is_turned, with_hint }
 import ./puzzle { Puzzle, PuzzleId }
 import ./ring { Reading }
 import ./shape { Face, faces }
@@ -39,7 +41,7 @@ pub live can_write = @draft.verdict(@game, @selected) is :ready(_)
 pub live can_erase = @is_drafting or @game.written[@selected] is not none
 
 pub live can_undo = @history.can_undo()
-pub live can_hint = @game.with_hint(@selected) is not none
+pub live can_hint = with_hint(@game, @selected) is not none
 
 pub live can_turn = if @is_drafting {
   @draft.ways_on(@game, @selected).size > 1
@@ -123,13 +125,19 @@ pub fn take_back() {
 
 // The words from before a hint may clash with it, so Undo doesn't go back past one.
 pub fn take_hint() {
-  hinted = @game.with_hint(@selected) else return
+  hinted = with_hint(@game, @selected) else return
   before = copy @game.written
   if not change_to(hinted) { return }
   @history.clear()
+  turned = faces.filter(face => is_turned(face, before, @game.written))
+  if not turned.is_empty() {
+    toasts.show(about_turned(turned.filter_map(face => before[face]?.word)))
+  }
+
+  // These are warnings, since a fourth plain toast would push out the first.
   for face in faces {
     if before[face] is some(reading) and @game.written[face] is none {
-      toasts.show("{spell(reading.word)} clashed with the hint, and was erased.")
+      toasts.show("{spell(reading.word)} clashed with the hint, and was erased.", kind: :warning)
     }
   }
 }

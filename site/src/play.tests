@@ -1,8 +1,13 @@
 // Hints, as a player sees them. Faces count from 0 here, and from 1 on the page.
-import test_tabs { open_tab }
-import ./page_helpers { hint_on, letters_on, write_on }
+import test_tabs { BrowserTab, css, open_tab }
+import ./page_helpers { hint_on, letters_on, text_of, write_on }
 
 with test_tabs
+
+// Each toast's text, without its Dismiss button, in alphabetical order.
+fn messages(tab: BrowserTab) -> List<Text> {
+  tab.texts(css("[data-kind]")).map(text => text.replace(" ×", "")).sorted()
+}
 
 test "a hint turns a clue's answer that lies the wrong way round" {
   tab = open_tab("/?level=tricky&ball=2")
@@ -11,4 +16,42 @@ test "a hint turns a clue's answer that lies the wrong way round" {
   expect (letters_on(tab, 0), letters_on(tab, 5)) == ("CANAL", "LSTEE")
   hint_on(tab, 0)
   expect (letters_on(tab, 0), letters_on(tab, 5)) == ("ANACL", "LSTEE")
+  expect messages(tab) == ["CANAL was turned to fit the hint."] and tab.is_disabled("Undo")
+}
+
+test "a wrong word that clashes with a turned one is erased" {
+  tab = open_tab("/?level=tricky&ball=2")
+  write_on(tab, 0, "canal")
+  write_on(tab, 4, "peace")
+  hint_on(tab, 0)
+  expect letters_on(tab, 0) == "ANACL" and text_of(tab, "li .word") == "CANAL"
+  expect messages(tab)
+    == ["CANAL was turned to fit the hint.", "PEACE clashed with the hint, and was erased."]
+}
+
+test "a turned word turns the next, and they share a message" {
+  tab = open_tab("/?level=tricky&ball=1")
+  write_on(tab, 1, "camel")
+  write_on(tab, 6, "hotel")
+  expect (letters_on(tab, 1), letters_on(tab, 6)) == ("AMELC", "ELHOT")
+  hint_on(tab, 1)
+  expect (letters_on(tab, 1), letters_on(tab, 6)) == ("ACLEM", "LETOH")
+  expect messages(tab) == ["CAMEL and HOTEL were turned to fit the hint."]
+}
+
+test "no message is lost when one hint changes five words" {
+  set_time_limit(120s)
+  tab = open_tab("/?level=tricky&ball=1")
+  for (face, word) in [(1, "camel"), (2, "ceded"), (5, "therm"), (6, "beret"), (7, "bezel")] {
+    write_on(tab, face, word)
+  }
+
+  hint_on(tab, 1)
+  expect messages(tab) == [
+    "BERET clashed with the hint, and was erased.",
+    "BEZEL clashed with the hint, and was erased.",
+    "CAMEL was turned to fit the hint.",
+    "CEDED clashed with the hint, and was erased.",
+    "THERM clashed with the hint, and was erased.",
+  ]
 }
