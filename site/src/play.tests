@@ -55,3 +55,11 @@ test "no message is lost when one hint changes five words" {
     "THERM clashed with the hint, and was erased.",
   ]
 }
+
+test "a hint keeps a word that the ball can be closed with, though the hidden ball lacks it" {
+  tab = open_tab("/?level=clueless&ball=1")
+  write_on(tab, 8, "float")
+  hint_on(tab, 11)
+  expect messages(tab) == []
+  expect letters_on(tab, 11) == "COTNA" and text_of(tab, "li .word") == "FLOAT | CANTO"
+}
