@@ -23,6 +23,16 @@ pub fn write_at(edit letters: Letters, face: Face, by_side: Word) {
   for side in sides { letters[edges_of(face)[side]] = by_side[side] }
 }
 
+pub spec fn is_closed(letters: Letters) -> Bool {
+  every face: Face {
+    any word in listed_words { ring.reads_as(ring_at(letters, face), word) }
+  }
+}
+
+pub spec fn is_part_of(part: Letters, whole: Letters) -> Bool {
+  every edge: Edge { part[edge] is none or whole[edge] == part[edge] }
+}
+
 pub type Ball { pub readonly letters: Letters, pub readonly answers: [Word; 12] }
   // Every face reads as a built-in word.
   claim every face: Face {

@@ -1,5 +1,5 @@
 // A hint reveals one letter of a closed ball, its guide, and moves the words that are in its way.
-import ./ball { Letters, ring_at, write_at }
+import ./ball { Letters, is_closed, is_part_of, ring_at, write_at }
 import ./game { Game, Written }
 import ./ring { Reading, first_way, fits, reads_as }
 import ./shape { Edge, Face, edges_of, faces }
@@ -25,6 +25,13 @@ pub fn with_hint(game: Game, face: Face) -> Game? {
     answer = game.puzzle.hidden.answers[other]
     is_answered = game.puzzle.id.level.has_clues and game.written[other]?.word == answer
     if is_answered and result is some(hinted) { hinted.written[other]?.word == answer }
+  }
+
+  // Without clues, a hint changes no word while the ball can be closed with the words as they lie.
+  claim if not game.puzzle.id.level.has_clues and result is some(hinted) {
+    every closed: Letters {
+      if is_closed(closed) and is_part_of(game.letters, closed) { hinted.written == game.written }
+    }
   }
 
   guide = game.puzzle.hidden.letters
@@ -55,7 +62,13 @@ spec fn reveals(before: Game, edge: Edge, guide: Letters, after: Game) -> Bool {
 }
 
 // The face has a wrong letter on the revealed edge, or on one that it shares with a turned word.
-spec fn is_in_the_way(face: Face, before: Game, revealed: Edge, guide: Letters, after: Written) -> Bool {
+spec fn is_in_the_way(
+  face: Face,
+  before: Game,
+  revealed: Edge,
+  guide: Letters,
+  after: Written,
+) -> Bool {
   any edge in edges_of(face) {
     before.letters[edge] != guide[edge]
       and (edge == revealed or any other: Face {
