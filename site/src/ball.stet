@@ -7,6 +7,8 @@ import ./words { Letter, Word, clued_words, listed_words }
 // One place for each edge. A face has no letters of its own, so two faces can't disagree.
 pub type Letters = [Letter?; 30]
 
+pub const no_letters: Letters = [none; edge_count]
+
 pub fn ring_at(letters: Letters, face: Face) -> Ring {
   claim every side in 0..side_count { result[side] == letters[edges_of(face)[side]] }
 
@@ -48,6 +50,16 @@ fn Ball.checked(letters: Letters, answers: [Word; 12]) -> Ball? {
   if is_complete { Ball { letters, answers } } else { none }
 }
 
+pub fn Ball.letters_on(self, edges: [Edge]) -> Letters {
+  claim every edge: Edge {
+    result[edge] == if edges.has(edge) { @letters[edge] } else { none }
+  }
+
+  var letters = no_letters
+  for edge in edges { letters[edge] = @letters[edge] }
+  letters
+}
+
 // An awkward letter early on can doom a million later choices, so it's quicker to start over.
 const tries_before_restart = 1500
 
@@ -55,7 +67,7 @@ pub fn Ball.find(edit rng: Rng) -> Ball {
   index = Index(edit rng)
   loop {
     first = clued_words[rng.below(clued_words.size)]
-    var letters: Letters = [none; edge_count]
+    var letters = no_letters
     write_at(edit letters, 0, Reading { word: first, way: ways[rng.below(ways.size)] }.by_side())
     var search = Search { answers: [first; face_count], tries_left: tries_before_restart }
     if search.fill_from(1, letters, index) is some(ball) { return ball }

@@ -1,7 +1,8 @@
 // A puzzle is a completed ball with most of its letters hidden.
 import json { Json }
 import random { Rng }
-import ./ball { Ball }
+import ./ball { Ball, Letters, is_closed, is_part_of }
+import ./closing { closed_balls }
 import ./shape { Edge, Face, edge_count, edges_of, faces }
 import ./words
 
@@ -40,7 +41,18 @@ pub type Puzzle {
   pub readonly id: PuzzleId,
   pub readonly hidden: Ball,
   pub readonly starting_edges: List<Edge>,
+  // The closed balls that a hint may come from. There can be thousands.
+  pub readonly guides: Frozen<List<Letters>>,
 }
+  claim @guides.value.has(@hidden.letters)
+  claim every letters: Letters {
+    @guides.value.has(letters)
+      == if @id.level.has_clues {
+        letters == @hidden.letters
+      } else {
+        is_closed(letters) and is_part_of(@hidden.letters_on(@starting_edges), letters)
+      }
+  }
   claim @starting_edges.size == @id.level.starting_letters
   claim @starting_edges.all_distinct(edge => edge)
 
@@ -49,7 +61,14 @@ pub fn Puzzle.new(id: PuzzleId) -> Puzzle {
 
   var rng = random.stream(id.number, Int(id.level))
   hidden = Ball.find(edit rng)
-  Puzzle { id, hidden, starting_edges: spread_edges(id.level.starting_letters, edit rng) }
+  starting_edges = spread_edges(id.level.starting_letters, edit rng)
+  guides: List<Letters> = if id.level.has_clues {
+    [hidden.letters]
+  } else {
+    closed_balls(hidden.letters_on(starting_edges))
+  }
+
+  Puzzle { id, hidden, starting_edges, guides: Frozen.of(guides) }
 }
 
 pub fn Puzzle.clue(self, face: Face) -> Text? {
