@@ -31,8 +31,14 @@ pub spec fn is_closed(letters: Letters) -> Bool {
   }
 }
 
-pub spec fn is_part_of(part: Letters, whole: Letters) -> Bool {
-  every edge: Edge { part[edge] is none or whole[edge] == part[edge] }
+pub fn is_part_of(part: Letters, whole: Letters) -> Bool {
+  claim result == every edge: Edge { part[edge] is none or whole[edge] == part[edge] }
+
+  for edge, letter in part {
+    if letter is not none and whole[edge] != letter { return false }
+  }
+
+  true
 }
 
 pub type Ball { pub readonly letters: Letters, pub readonly answers: [Word; 12] }

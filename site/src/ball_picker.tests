@@ -150,7 +150,7 @@ test "no control loses a word or a hint that its tab hasn't seen, on this ball o
   for control in controls { tab.click(control) }
   for puzzle in puzzles {
     game = saved_shelf(tab).resume(puzzle)
-    expect game.written[4] == hidden_reading(puzzle, 4) and game.revealed_edges.has(29)
+    expect game.written[4] == hidden_reading(puzzle, 4) and game.hints[29] is not none
   }
 }
 

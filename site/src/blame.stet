@@ -24,5 +24,5 @@ pub fn remedies(game: Game, face: Face) -> List<List<Face>> {
 fn is_freed_by(erased: [Face], game: Game, face: Face) -> Bool {
   var written = copy game.written
   for other in erased { written[other] = none }
-  Game(game.puzzle, game.revealed_edges, written).status(face) is not :impossible
+  Game(game.puzzle, game.hints, written).status(face) is not :impossible
 }

@@ -124,7 +124,7 @@ proof fn more_letters_keep_a_status_true(game: Game, letters: Letters, face: Fac
 
 fn origin_of(game: Game, edge: Edge) -> Origin {
   if game.puzzle.starting_edges.has(edge) { return :starting }
-  if game.revealed_edges.has(edge) { return :revealed }
+  if game.hints[edge] is not none { return :revealed }
   if game.letters[edge] is none { :blank } else { :written }
 }
 

@@ -129,7 +129,7 @@ pub fn Draft.verdict(self, game: Game, face: Face) -> Verdict {
 // Blames as few neighbors as it can.
 fn Draft.explain_clash(self, game: Game, face: Face) -> Verdict {
   proved require @way_on(game, face) is none
-  spec given = Game(game.puzzle, game.revealed_edges).ring(face)
+  spec given = Game(game.puzzle, game.hints).ring(face)
   claim match result {
     :clashes_with_given_letters => every way: Way { not fits(given, @letters, way) }
     :clashes_with_words(blamed) => not blamed.is_empty()
@@ -151,7 +151,7 @@ fn Draft.explain_clash(self, game: Game, face: Face) -> Verdict {
     }
   }
 
-  unplayed = Game(game.puzzle, game.revealed_edges)
+  unplayed = Game(game.puzzle, game.hints)
   rest = game.without_word(face)
   clashes = @ways_on(unplayed, face).map(way => (way, @neighbors_against(rest, face, way)))
   (closest, fewest) =
@@ -178,7 +178,7 @@ spec fn is_in_the_way(other: Face, game: Game, face: Face, letters: Typed, way: 
 
 fn Draft.neighbors_against(self, game: Game, face: Face, way: Way) -> List<Face> {
   proved require game.written[face] is none
-  proved require fits(Game(game.puzzle, game.revealed_edges).ring(face), @letters, way)
+  proved require fits(Game(game.puzzle, game.hints).ring(face), @letters, way)
   claim result.is_empty() == fits(game.ring(face), @letters, way)
   claim every other in result { other != face and game.written[other] is not none }
   claim every other: Face {

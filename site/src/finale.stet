@@ -26,7 +26,7 @@ pub view Finale() {
 
 fn summary() -> Text {
   id = play.game.puzzle.id
-  hints = play.game.revealed_edges.size
+  hints = play.game.hints.count(letter => letter is not none)
   help = if hints == 0 { "no hints" } else { hints.with_noun("hint", "hints") }
   "{id.level.label} ball {id.number}, closed with {help}"
 }

@@ -1,8 +1,8 @@
 // A game is a puzzle, the words that the player has written, and the letters that hints revealed.
-import ./ball { Letters, ring_at, write_at }
+import ./ball { Letters, is_closed, is_part_of, no_letters, ring_at, write_at }
 import ./puzzle { Puzzle }
 import ./ring { Reading, Ring, Status, could_read_as, fits, reads_as }
-import ./shape { Edge, Face, Side, edge_count, edges_of, face_count }
+import ./shape { Edge, Face, Side, edges_of, face_count }
 import ./words { Word, listed_words }
 
 pub type Written = [Reading?; 12]
@@ -11,13 +11,13 @@ pub const nothing_written: Written = [none; face_count]
 
 pub type Game {
   pub readonly puzzle: Puzzle,
-  pub readonly revealed_edges: List<Edge>,
+  pub readonly hints: Letters,
   pub readonly written: Written,
   pub readonly letters: Letters,
 }
-  // Whatever the player does, the starting letters and the hints are those of a completed ball.
+  // Whatever the player does, the starting letters and the hints belong to one closed ball.
   claim every edge in @puzzle.starting_edges { @letters[edge] == @puzzle.hidden.letters[edge] }
-  claim every edge in @revealed_edges { @letters[edge] == @puzzle.hidden.letters[edge] }
+  claim @puzzle.has_guide_for(@hints) and is_part_of(@hints, @letters)
   // Every written word is listed, and no other word has spoiled any of its letters.
   claim every face: Face {
     if @written[face] is some(reading) {
@@ -28,7 +28,7 @@ pub type Game {
   claim every edge: Edge {
     @letters[edge] is none
       or @puzzle.starting_edges.has(edge)
-      or @revealed_edges.has(edge)
+      or @hints[edge] is not none
       or is_in_a_word(@written, edge)
   }
 
@@ -46,22 +46,19 @@ pub spec fn spells(letters: Letters, face: Face, reading: Reading) -> Bool {
 // A word that isn't listed, or that clashes with the letters before it, is left out.
 pub fn Game.new(
   take puzzle: Puzzle,
-  take revealed_edges: List<Edge> = [],
+  hints: Letters = no_letters,
   written: Written = nothing_written,
 ) -> Game {
-  claim result.puzzle == puzzle and result.revealed_edges == revealed_edges
+  proved require puzzle.has_guide_for(hints)
+  claim result.puzzle == puzzle and result.hints == hints
   claim every face: Face { is_kept_if_playable(result, face, written[face]) }
 
-  var letters: Letters = [none; edge_count]
-  for edge in 0..edge_count {
-    if puzzle.starting_edges.has(edge) or revealed_edges.has(edge) {
-      letters[edge] = puzzle.hidden.letters[edge]
-    }
-  }
+  var letters = hints
+  for edge in puzzle.starting_edges { letters[edge] = puzzle.hidden.letters[edge] }
 
-  var game = Game { puzzle, revealed_edges, written: nothing_written, letters }
+  var game = Game { puzzle, hints, written: nothing_written, letters }
   for face in 0..face_count {
-    invariant game.puzzle == old puzzle and game.revealed_edges == old revealed_edges
+    invariant game.puzzle == old puzzle and game.hints == hints
     invariant every done in 0..face { is_kept_if_playable(game, done, written[done]) }
     invariant every later in face..face_count { game.written[later] is none }
 
@@ -79,15 +76,13 @@ spec fn is_kept_if_playable(game: Game, face: Face, offered: Reading?) -> Bool {
 
 pub fn Game.ring(self, face: Face) -> Ring { ring_at(@letters, face) }
 
-pub fn Game.is_begun(self) -> Bool {
-  @written != nothing_written or not @revealed_edges.is_empty()
-}
+pub fn Game.is_begun(self) -> Bool { @written != nothing_written or @hints != no_letters }
 
 fn Game.add(edit self, face: Face, reading: Reading) -> Bool {
   claim result
     == (listed_words.has(reading.word) and fits(old @ring(face), reading.word, reading.way))
   claim if result { @written[face] == reading } else { identical(self, old self) }
-  claim @puzzle == old @puzzle and @revealed_edges == old @revealed_edges
+  claim @puzzle == old @puzzle and @hints == old @hints
   claim every other: Face { other == face or @written[other] == old @written[other] }
   claim every edge: Edge {
     @letters[edge] == old @letters[edge]
@@ -106,7 +101,7 @@ fn Game.add(edit self, face: Face, reading: Reading) -> Bool {
 // The two games have the same puzzle and hints, and the same word on every other face.
 pub spec fn differs_only_on(face: Face, a: Game, b: Game) -> Bool {
   a.puzzle == b.puzzle
-    and a.revealed_edges == b.revealed_edges
+    and a.hints == b.hints
     and every other: Face { other == face or a.written[other] == b.written[other] }
 }
 
@@ -119,7 +114,7 @@ pub fn Game.without_word(self, face: Face) -> Game {
 
   var written = copy @written
   written[face] = none
-  rest = Game(@puzzle, @revealed_edges, written)
+  rest = Game(@puzzle, @hints, written)
   proof shared_words_give_shared_letters(rest, self)
   rest
 }
@@ -182,9 +177,9 @@ pub fn Game.status(self, face: Face) -> Status {
 
 // Undo and the shelf keep only a game's hints and words, and this is why those are enough.
 pub proof fn replaying_gives_the_same_game(game: Game) {
-  claim Game(game.puzzle, game.revealed_edges, game.written) == game
+  claim Game(game.puzzle, game.hints, game.written) == game
 
-  replayed = Game(game.puzzle, game.revealed_edges, game.written)
+  replayed = Game(game.puzzle, game.hints, game.written)
   shared_words_give_shared_letters(replayed, game)
   prove every face: Face { replayed.written[face] == game.written[face] }
   shared_words_give_shared_letters(game, replayed)
@@ -205,9 +200,9 @@ pub proof fn writing_gives(letters: Letters, game: Game, face: Face, reading: Re
   }
 }
 
-// A game that has only some of another's words has only that game's letters, and its own hints.
+// A game that has only some of another's words has only that game's letters.
 proof fn shared_words_give_shared_letters(fewer: Game, more: Game) {
-  require fewer.puzzle == more.puzzle
+  require fewer.puzzle == more.puzzle and fewer.hints == more.hints
   require every face: Face {
     fewer.written[face] is none or fewer.written[face] == more.written[face]
   }
@@ -219,9 +214,7 @@ proof fn shared_words_give_shared_letters(fewer: Game, more: Game) {
   }
 
   claim every edge: Edge {
-    fewer.letters[edge] is none
-      or fewer.letters[edge] == more.letters[edge]
-      or (fewer.revealed_edges.has(edge) and not more.revealed_edges.has(edge))
+    fewer.letters[edge] is none or fewer.letters[edge] == more.letters[edge]
   }
 
   prove every face: Face {

@@ -68,7 +68,7 @@ test "a move loses no other word without cause, and leaves no stray letter" (
     in_words = faces.filter(face => game.written[face] is not none).flat_map(face => edges_of(face))
     for edge in 0..30 {
       expect (game.letters[edge] is not none)
-        == (game.puzzle.starting_edges + game.revealed_edges + in_words).has(edge)
+        == (game.hints[edge] is not none or (game.puzzle.starting_edges + in_words).has(edge))
     }
   }
 }

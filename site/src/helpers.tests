@@ -9,6 +9,8 @@ import ./words { listed_words, spell, word }
 // Gentle ball 1. Its first three faces start as ..IC., .CA.. and ...OR, by side.
 pub fn first_game() -> Game { Game(Puzzle(PuzzleId {})) }
 
+pub fn clueless_game() -> Game { Game(Puzzle(PuzzleId { level: :clueless })) }
+
 // A dot is a blank side.
 pub fn shown(game: Game, face: Face) -> Text {
   game.ring(face).map(side => side.map(letter => spell([letter])) else ".").join("")

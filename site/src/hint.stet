@@ -53,7 +53,9 @@ spec fn needs_hint(game: Game, face: Face, edge: Edge, guide: Letters) -> Bool {
 // lie as in the guide if it's good, and erased if it isn't.
 spec fn reveals(before: Game, edge: Edge, guide: Letters, after: Game) -> Bool {
   after.puzzle == before.puzzle
-    and after.revealed_edges == before.revealed_edges + [edge]
+    and (every other: Edge {
+      after.hints[other] == if other == edge { guide[edge] } else { before.hints[other] }
+    })
     and every face: Face {
       after.written[face] == before.written[face]
         or (is_in_the_way(face, before, edge, guide, after.written)
@@ -83,14 +85,15 @@ pub fn is_turned(face: Face, before: Written, after: Written) -> Bool {
 
 // A turned word has only the guide's letters, so no word is moved twice.
 fn with_revealed(game: Game, revealed: Edge, guide: Letters) -> Game {
-  var letters = copy game.letters, written = copy game.written
+  var letters = copy game.letters, written = copy game.written, hints = copy game.hints
+  hints[revealed] = guide[revealed]
   letters[revealed] = guide[revealed]
   while faces.first_where(face => clashes(letters, face, written[face])) is some(face) {
     written[face] = laid_as_in(guide, face, written[face])
     if written[face] is some(turned) { write_at(edit letters, face, turned.by_side()) }
   }
 
-  Game(game.puzzle, game.revealed_edges + [revealed], written)
+  Game(game.puzzle, hints, written)
 }
 
 fn clashes(letters: Letters, face: Face, written: Reading?) -> Bool {

@@ -1,5 +1,5 @@
 // Hints, as a player sees them. Faces count from 0 here, and from 1 on the page.
-import test_tabs { BrowserTab, css, open_tab }
+import test_tabs { BrowserTab, css, open_blank_tab, open_tab }
 import ./page_helpers { hint_on, letters_on, text_of, write_on }
 
 with test_tabs
@@ -62,4 +62,14 @@ test "a hint keeps a word that the ball can be closed with, though the hidden ba
   hint_on(tab, 11)
   expect messages(tab) == []
   expect letters_on(tab, 11) == "COTNA" and text_of(tab, "li .word") == "FLOAT | CANTO"
+}
+
+// The page wrote this when a hint was saved as just its edge.
+const older_save = `{"last_played":{"level":"clueless","number":1},"games":[{"id":{"level":"clueless","number":1},"revealed_edges":[29,27],"written":[{"word":[84,85,78,73,67],"way":{"start":1,"is_reversed":true}},null,null,null,null,null,null,null,null,null,null,null]}]}`
+
+test "a game that an older page saved opens with the same words and hints" {
+  tab = open_blank_tab()
+  tab.store(:local, "shelf", older_save)
+  tab.visit("/")
+  expect letters_on(tab, 11) == "CORNA" and text_of(tab, "li .word") == "TUNIC | ACORN"
 }

@@ -71,6 +71,12 @@ pub fn Puzzle.new(id: PuzzleId) -> Puzzle {
   Puzzle { id, hidden, starting_edges, guides: Frozen.of(guides) }
 }
 
+pub fn Puzzle.has_guide_for(self, hints: Letters) -> Bool {
+  claim result == any guide in @guides.value { is_part_of(hints, guide) }
+
+  @guides.value.any(guide => is_part_of(hints, guide))
+}
+
 pub fn Puzzle.clue(self, face: Face) -> Text? {
   if @id.level.has_clues { words.clue_for(@hidden.answers[face]) } else { none }
 }

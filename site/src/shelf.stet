@@ -1,11 +1,60 @@
 // What the browser keeps: the player's work on every ball, and which one was played last.
 import json { Json }
+import ./ball { Letters, no_letters }
 import ./game { Game, Written, nothing_written, replaying_gives_the_same_game }
 import ./puzzle { Puzzle, PuzzleId }
 import ./shape { Edge }
+import ./words { Letter }
 
-pub data SavedGame { id: PuzzleId, revealed_edges: List<Edge>, written: Written }
+pub data Hint { edge: Edge, letter: Letter }
+Hint is Json
+
+pub data SavedGame {
+  id: PuzzleId,
+  // The hints whose letters are the hidden ball's. Older versions of the page know only these.
+  revealed_edges: List<Edge>,
+  other_hints: List<Hint> = [],
+  written: Written,
+}
+
 SavedGame is Json
+
+fn SavedGame.new(game: Game) -> SavedGame {
+  claim result.id == game.puzzle.id and result.written == game.written
+  claim result.hints(game.puzzle) == game.hints
+
+  var saved = SavedGame {
+    id: game.puzzle.id,
+    revealed_edges: [],
+    other_hints: [],
+    written: game.written,
+  }
+
+  for edge, hint in game.hints {
+    letter = hint else continue
+    if hint == game.puzzle.hidden.letters[edge] {
+      saved.revealed_edges.push(edge)
+    } else {
+      saved.other_hints.push(Hint { edge, letter })
+    }
+  }
+
+  saved
+}
+
+// A hint is left out if no guide has it together with the ones before it.
+fn SavedGame.hints(self, puzzle: Puzzle) -> Letters {
+  claim puzzle.has_guide_for(result)
+
+  var hints = puzzle.hidden.letters_on(@revealed_edges)
+  for hint in @other_hints {
+    var more = hints
+    more[hint.edge] = hint.letter
+    if hints[hint.edge] is none and puzzle.has_guide_for(more) { hints = more }
+  }
+
+  hints
+}
 
 pub data Shelf { last_played: PuzzleId = PuzzleId {}, games: List<SavedGame> = [] }
 Shelf is Json
@@ -42,9 +91,7 @@ fn Shelf.put(edit self, game: Game) {
   id = game.puzzle.id
   @last_played = id
   @games.retain(saved => saved.id != id)
-  if game.is_begun() {
-    @games.push(SavedGame { id, revealed_edges: game.revealed_edges, written: game.written })
-  }
+  if game.is_begun() { @games.push(SavedGame(game)) }
 
   proof replaying_gives_the_same_game(game)
 }
@@ -57,13 +104,13 @@ pub fn Shelf.resume(self, take puzzle: Puzzle) -> Game {
 
   // One ball's work never turns up on another.
   claim if every saved in @games { saved.id != puzzle.id } {
-    result.written == nothing_written and result.revealed_edges.is_empty()
+    result.written == nothing_written and result.hints == no_letters
   }
 
   claim if @find(puzzle.id) is some(saved) {
-    result == Game(puzzle, saved.revealed_edges, saved.written)
+    result == Game(puzzle, saved.hints(puzzle), saved.written)
   }
 
   saved = @find(puzzle.id) else return Game(puzzle)
-  Game(puzzle, saved.revealed_edges, saved.written)
+  Game(puzzle, saved.hints(puzzle), saved.written)
 }
