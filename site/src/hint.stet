@@ -1,22 +1,30 @@
 // A hint reveals one letter of a closed ball, its guide, and moves the words that are in its way.
 import ./ball { Letters, is_closed, is_part_of, ring_at, write_at }
 import ./game { Game, Written }
+import ./guide { guide_for }
 import ./ring { Reading, first_way, fits, reads_as }
 import ./shape { Edge, Face, edges_of, faces }
 
+// This is asked after every move, so it only looks for the guide if the face is full.
+pub fn has_hint(game: Game, face: Face) -> Bool {
+  claim result == any edge in edges_of(face) { game.letters[edge] != guide_for(game)[edge] }
+
+  game.ring(face).has(none) or game.ring(face) != ring_at(guide_for(game), face)
+}
+
 // Returns none if the face already has all five of the guide's letters.
 pub fn with_hint(game: Game, face: Face) -> Game? {
-  spec hidden = game.puzzle.hidden.letters
-  claim (result is none) == every edge in edges_of(face) { game.letters[edge] == hidden[edge] }
+  spec best = guide_for(game)
+  claim (result is none) == every edge in edges_of(face) { game.letters[edge] == best[edge] }
   claim if result is some(hinted) {
     any edge in edges_of(face) {
-      needs_hint(game, face, edge, hidden) and reveals(game, edge, hidden, hinted)
+      needs_hint(game, face, edge, best) and reveals(game, edge, best, hinted)
     }
   }
 
   // A word that already lies as in the guide stays just as it is.
   claim every other: Face {
-    is_right = every edge in edges_of(other) { game.letters[edge] == hidden[edge] }
+    is_right = every edge in edges_of(other) { game.letters[edge] == best[edge] }
     if is_right and result is some(hinted) { hinted.written[other] == game.written[other] }
   }
 
@@ -34,7 +42,7 @@ pub fn with_hint(game: Game, face: Face) -> Game? {
     }
   }
 
-  guide = game.puzzle.hidden.letters
+  guide = guide_for(game)
   differing = edges_of(face).filter(edge => game.letters[edge] != guide[edge])
   chosen = try differing.min_by(edge => game.letters[edge] is none)
   with_revealed(game, chosen, guide)

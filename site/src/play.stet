@@ -8,7 +8,7 @@ import ./blame { blocked_by }
 import ./board { Board }
 import ./draft { Draft, turned_word }
 import ./game { Game, Written }
-import ./hint { is_turned, with_hint }
+import ./hint { has_hint, is_turned, with_hint }
 import ./puzzle { Puzzle, PuzzleId }
 import ./ring { Reading }
 import ./shape { Face, faces }
@@ -41,7 +41,7 @@ pub live can_write = @draft.verdict(@game, @selected) is :ready(_)
 pub live can_erase = @is_drafting or @game.written[@selected] is not none
 
 pub live can_undo = @history.can_undo()
-pub live can_hint = with_hint(@game, @selected) is not none
+pub live can_hint = has_hint(@game, @selected)
 
 pub live can_turn = if @is_drafting {
   @draft.ways_on(@game, @selected).size > 1

@@ -64,6 +64,41 @@ test "a hint keeps a word that the ball can be closed with, though the hidden ba
   expect letters_on(tab, 11) == "COTNA" and text_of(tab, "li .word") == "FLOAT | CANTO"
 }
 
+test "a hint that isn't the hidden ball's outlasts an erasure and a reload, and reaches other tabs" {
+  set_time_limit(120s)
+  tab = open_tab("/?level=clueless&ball=1")
+  other = open_tab("/?level=clueless&ball=1")
+  write_on(tab, 7, "heron")
+  hint_on(tab, 1)
+  expect text_of(tab, "li .word") == "GUILE | HALAL | HERON" and letters_on(other, 1) == "UILEG"
+  other.press_in(css("li:nth-child(8) button"), "enter")
+  other.click("Erase")
+  tab.reload()
+  expect text_of(tab, "li .word") == "GUILE" and letters_on(tab, 6) == "LALA."
+  hint_on(tab, 6)
+  expect text_of(tab, "li .word") == "GUILE | HALAL" and tab.is_disabled("Hint")
+}
+
+test "a word that no closed ball has stays until a hint clashes with it" {
+  tab = open_tab("/?level=clueless&ball=1")
+  write_on(tab, 8, "float")
+  write_on(tab, 0, "tunic")
+  hint_on(tab, 11)
+  expect text_of(tab, "li .word") == "TUNIC | FLOAT | CANTO" and messages(tab) == []
+  expect tab.is_disabled("Hint")
+  hint_on(tab, 0)
+  expect letters_on(tab, 0) == "UMCI." and text_of(tab, "li .word") == "FLOAT | CANTO"
+  expect messages(tab) == ["TUNIC clashed with the hint, and was erased."]
+}
+
+test "with no word written, hints come from the hidden ball" {
+  tab = open_tab("/?level=clueless&ball=1")
+  hint_on(tab, 11)
+  expect letters_on(tab, 11) == "CO.NA"
+  hint_on(tab, 11)
+  expect letters_on(tab, 11) == "CORNA" and text_of(tab, "li .word") == "ACORN"
+}
+
 // The page wrote this when a hint was saved as just its edge.
 const older_save = `{"last_played":{"level":"clueless","number":1},"games":[{"id":{"level":"clueless","number":1},"revealed_edges":[29,27],"written":[{"word":[84,85,78,73,67],"way":{"start":1,"is_reversed":true}},null,null,null,null,null,null,null,null,null,null,null]}]}`
 
