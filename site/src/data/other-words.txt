@@ -1,11 +1,11 @@
 ABACK ABASE ABATE ABBEY ABBOT ABHOR ABIDE ABODE ABORT ABOUT ABOVE ABUSE ABUTS ABYSS ACHED ACHES
-ACIDS ACRES ACRID ACTED ACUTE ADAGE ADAPT ADDED ADDER ADDLE ADEPT ADIEU ADMIT ADOBE ADOPT ADORN
+ACIDS ACRES ACRID ACTED ACUTE ADAGE ADAPT ADDED ADDER ADDLE ADEPT ADIEU ADMIN ADMIT ADOBE ADOPT ADORN
 AEGIS AFFIX AFIRE AFOOT AFOUL AGAIN AGAPE AGATE AGAVE AGILE AGING AGLOW AGONY AHEAD AIDED AIDES
-AILED AIMED AIOLI AIRED ALDER ALGAE ALIAS ALIGN ALLAY ALLOT ALLOW ALLOY ALOES ALOFT ALOHA ALONG
+AILED AIMED AIOLI AIRED ALDER ALGAE ALIAS ALIGN ALINE ALLAY ALLOT ALLOW ALLOY ALOES ALOFT ALOHA ALONG
 ALOOF ALPHA ALTOS AMASS AMAZE AMBLE AMIGO AMINO AMISS AMITY AMONG AMPLY AMUSE ANGRY ANGST ANIME
 ANION ANISE ANNEX ANNOY ANNUL ANODE ANTIC ANTSY ANVIL AORTA APACE APART APHID APING APPLY APTLY
 ARBOR ARCED ARDOR AREAS ARGON ARGOT ARIAS ARISE ARMED ARMOR AROSE ARRAY ARSON ARTSY ASCOT ASHEN
-ASHES ASKED ASKEW ASPEN ASPIC ASSAY ASSES ASSET ASTER ASTIR ATOLL ATOMS ATONE AUDIO AUDIT AUGER
+ASHES ASKED ASKEW ASPEN ASPIC ASSAY ASSES ASSET ASTER ASTIR ATOLL ATOMS ATONE ATRIA AUDIO AUDIT AUGER
 AUGHT AUGUR AUNTS AUNTY AURAL AURAS AUTOS AVAIL AVAST AVERS AVERT AVIAN AVOID AVOWS AWAIT AWARE
 AWASH AWFUL AWOKE AXIAL AXING AXIOM AXLES AXONS AZURE BABEL BABES BACKS BADDY BADLY BAGGY BAILS
 BAITS BAKED BAKES BALDY BALED BALER BALES BALKS BALLS BALMS BALMY BALSA BANAL BANDS BANDY BANES
@@ -120,12 +120,12 @@ MIXER MIXES MOANS MOATS MOCHA MOCKS MODAL MODEM MODES MOGUL MOLDS MOLDY MOLES MO
 MOOCH MOODS MOODY MOOED MOONS MOORS MOOTS MOPED MOPES MORAY MOREL MORES MORNS MORPH MOSEY MOSSY
 MOTES MOTET MOTHS MOTIF MOTTO MOULD MOULT MOUND MOUNT MOURN MOUSY MOVED MOVER MOVES MOWED MOWER
 MOXIE MUCKS MUCKY MUCUS MUDDY MUFFS MUGGY MULCH MULES MULLS MUMMY MUMPS MUNCH MURKY MUSED MUSES
-MUSHY MUSKY MUSTS MUSTY MUTED MUTES MUTTS MYNAH MYRRH MYTHS NABOB NACHO NACRE NADIR NAIAD NAILS
+MUSHY MUSKY MUSTS MUSTY MUTED MUTES MUTTS MYNAH MYRRH MYTHS NAANS NABOB NACHO NACRE NADIR NAIAD NAILS
 NAIVE NAKED NAMED NAMES NANNY NAPES NAPPY NASTY NATAL NATTY NAVEL NAVES NEARS NEATH NECKS NEEDS
 NEEDY NEIGH NEONS NERDS NERDY NERVY NESTS NEWEL NEWER NEWLY NEWSY NEWTS NEXUS NICER NICHE NICKS
 NIFTY NINES NINJA NINNY NINTH NIPPY NITER NITRE NIXED NOBLY NODAL NODES NOISY NOMAD NOOKS NOONS
 NOOSE NORMS NOSED NOSES NOSEY NOTCH NOTED NOUNS NOVAE NOVAS NUDES NUDGE NUKED NUKES NULLS NUMBS
-NUTTY NYLON NYMPH OAKEN OARED OASES OATEN OATHS OBESE OBEYS OBOES OCCUR OCHER OCHRE OCTAL OCTET
+NUTTY NYLON NYMPH OAKEN OARED OASES OATEN OATER OATHS OBESE OBEYS OBOES OCCUR OCHER OCHRE OCTAL OCTET
 ODDER ODDLY ODIUM ODORS ODOUR OFFAL OFTEN OGLED OGLER OGLES OGRES OILED OILER OINKS OKAPI OKAYS
 OLDEN OLDER OLDIE OMEGA OMENS OMITS OOMPH OOZED OOZES OPALS OPENS OPINE OPIUM OPTED OPTIC ORALS
 ORATE ORCAS ORIEL OSIER OUGHT OUSTS OUTDO OUTED OUTGO OVALS OVARY OVATE OVENS OVERS OVERT OVINE
@@ -145,10 +145,10 @@ PROBE PRODS PROMO PROMS PRONE PRONG PROPS PROVE PROWL PROWS PROXY PRUDE PSALM PU
 PUFFY PULLS PULPS PULPY PUMAS PUMPS PUNCH PUNKS PUNTS PUPAE PUPPY PUREE PURER PURGE PURLS PURRS
 PUSHY PUTTS PUTTY PYLON PYRES QUACK QUADS QUAFF QUAIL QUAKE QUALM QUARK QUART QUASH QUASI QUAYS
 QUELL QUERY QUEUE QUICK QUIFF QUILL QUINS QUIPS QUIRE QUIRK QUITE QUITS QUOIT QUOTA QUOTE QUOTH
-RABBI RABID RACED RACER RACES RACKS RADII RADON RAFTS RAGED RAGES RAIDS RAILS RAINS RAINY RAJAH
+RABBI RABID RACED RACER RACES RACKS RADII RADON RAFTS RAGED RAGES RAIDS RAILS RAINS RAINY RAITA RAJAH
 RAKED RAKES RALLY RAMEN RAMPS RANGY RANKS RANTS RARER RASPS RASPY RATED RATER RATES RATIO RATTY
 RAVED RAVEL RAVER RAVES RAWER RAYON RAZED RAZES READS REALS REAMS REAPS REARM REARS REBAR REBID
-REBUS REBUT RECUR RECUT REDID REDLY REEDS REEDY REEFS REEKS REELS REEVE REFER REFIT REGAL REHAB
+REBUS REBUT RECON RECUR RECUT REDID REDLY REDOS REEDS REEDY REEFS REEKS REELS REEVE REFER REFIT REGAL REHAB
 REINS RELET RELIT REMAP REMIT REMIX RENAL RENDS RENTS REPAY REPEL RERAN RERUN RESAT RESIT RESTS
 RETCH RETIE RETRO RETRY REUSE REVEL REVUE RHEAS RHEUM RICED RICER RICES RICKS RIDES RIFFS RIFLE
 RIFTS RIGID RIGOR RILED RILES RILLS RIMES RINDS RINGS RINKS RIOTS RIPER RISER RISES RISKS RISKY
@@ -193,7 +193,7 @@ SYNTH TABBY TABOO TACIT TACKS TACKY TACOS TAFFY TAIGA TAILS TAINT TAKEN TAKER TA
 TALLY TAMED TAMER TAMES TAMPS TANGS TANGY TANKS TANSY TAPAS TAPED TAPER TAPES TAPIR TARDY TARES
 TARNS TAROS TAROT TARPS TARRY TARTS TASER TASKS TASTY TATER TATTY TAUNT TAUPE TAWNY TAXED TAXES
 TAXIS TEAKS TEALS TEAMS TEARS TEARY TEATS TECHS TEDDY TEEMS TEENS TEENY TELEX TELLS TELLY TEMPS
-TEMPT TENCH TENDS TENET TENON TENTH TENTS TEPEE TEPID TERMS TERNS TERRA TERRY TERSE TESTS TESTY
+TEMPT TENCH TENDS TENET TENON TENTH TENTS TEPEE TEPID TERMS TERNS TERRA TERRY TERSE TESLA TESTS TESTY
 TETRA TEXTS THANE THANK THAWS THEFT THEIR THEME THERE THERM THESE THETA THICK THIGH THINE THING
 THINK THINS THIRD THONG THOSE THREW THROB THROE THROW THRUM THUDS THUGS THUMP THYME TIBIA TICKS
 TIDAL TIDED TIDES TIERS TIFFS TIGHT TIKES TILDE TILED TILER TILES TILLS TILTS TIMED TIMES TIMID
@@ -205,7 +205,7 @@ TRIMS TRIOS TRIPE TRIPS TRITE TROLL TROMP TROOP TROPE TROTH TROTS TROVE TRUCK TR
 TRUSS TRUST TRYST TSARS TUBAS TUBBY TUBER TUBES TUCKS TUFTS TULLE TUMMY TUMOR TUNAS TUNED TUNES
 TUNIC TURBO TURFS TURNS TUSKS TUTUS TWAIN TWANG TWEAK TWEED TWEEN TWEET TWERP TWIGS TWILL TWINS
 TWIRL TWIST TWITS TYING TYKES TYPED TYPES TYPOS TYRES TYROS UDDER ULCER ULNAE ULNAR ULNAS ULTRA
-UMBER UMBRA UNARM UNBAR UNCAP UNCUT UNDID UNDUE UNFED UNFIT UNIFY UNITS UNITY UNLIT UNMET UNPIN
+UMBER UMBRA UNARM UNBAR UNBOX UNCAP UNCUT UNDID UNDUE UNFED UNFIT UNIFY UNITS UNITY UNLIT UNMET UNPIN
 UNSAY UNSET UNTIL UNWED UNZIP UPEND UPPED UPPER URGED URGES URINE USAGE USERS USING USUAL USURP
 USURY UTERI UTTER UVULA VAGUE VALES VALID VALOR VALVE VAMPS VANES VAPID VAPOR VASES VAUNT VEERS
 VEGAN VEILS VEINS VELDT VENAL VENDS VENOM VENTS VENUE VERBS VERGE VERSO VERVE VESTS VETCH VEXED
@@ -224,4 +224,3 @@ WOWED WRACK WRAPS WRATH WREAK WRECK WRENS WREST WRIER WRING WRITS WRONG WROTE WR
 XENON XYLEM YAHOO YANKS YARDS YARNS YAWED YAWLS YAWNS YEARN YEARS YELLS YELPS YESES YETIS YIKES
 YODEL YOGIS YOKED YOKEL YOKES YOLKS YOURS YOUTH YOWLS YUCCA YUCKY YUMMY YURTS ZEROS ZESTS ZESTY
 ZILCH ZINCS ZINGS ZIPPY ZONAL ZONED ZONES ZOOMS
-ADMIN ALINE ATRIA NAANS OATER RAITA RECON REDOS TESLA UNBOX
