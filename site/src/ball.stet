@@ -25,20 +25,47 @@ pub fn write_at(edit letters: Letters, face: Face, by_side: Word) {
   for side in sides { letters[edges_of(face)[side]] = by_side[side] }
 }
 
+pub spec fn is_finished(around: Ring) -> Bool {
+  opaque
+
+  claim if result {
+    every letter in around { letter is not none }
+  }
+
+  any word in listed_words { ring.reads_as(around, word) }
+}
+
 pub spec fn is_closed(letters: Letters) -> Bool {
-  every face: Face {
-    any word in listed_words { ring.reads_as(ring_at(letters, face), word) }
+  every face: Face { is_finished(ring_at(letters, face)) }
+}
+
+pub spec fn is_part_of(part: Letters, whole: Letters) -> Bool {
+  every edge: Edge { part[edge] is none or whole[edge] == part[edge] }
+}
+
+pub proof fn part_of_a_finished_face_has_a_word(part: Ring, whole: Ring) {
+  require is_finished(whole)
+    and every side: Side { part[side] is none or part[side] == whole[side] }
+  claim any word in listed_words { ring.could_read_as(part, word) }
+
+  prove every word in listed_words {
+    if ring.reads_as(whole, word) { ring.could_read_as(part, word) }
   }
 }
 
-pub fn is_part_of(part: Letters, whole: Letters) -> Bool {
-  claim result == every edge: Edge { part[edge] is none or whole[edge] == part[edge] }
+pub proof fn a_closed_ball_has_no_blank(letters: Letters) {
+  require is_closed(letters)
+  claim every edge: Edge { letters[edge] is not none }
 
-  for edge, letter in part {
-    if letter is not none and whole[edge] != letter { return false }
+  prove every face: Face {
+    every edge in edges_of(face) { letters[edge] is not none }
   }
 
-  true
+  prove every edge: Edge {
+    any face in faces { edges_of(face).has(edge) }
+  } by {
+    cases edge
+  }
 }
 
 pub type Ball { pub readonly letters: Letters, pub readonly answers: [Word; 12] }

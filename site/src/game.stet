@@ -2,7 +2,7 @@
 import ./ball { Letters, is_closed, is_part_of, no_letters, ring_at, write_at }
 import ./puzzle { Puzzle }
 import ./ring { Reading, Ring, Status, could_read_as, fits, reads_as }
-import ./shape { Edge, Face, Side, edges_of, face_count }
+import ./shape { Edge, Face, Side, edge_count, edges_of, face_count }
 import ./words { Word, listed_words }
 
 pub type Written = [Reading?; 12]
@@ -53,8 +53,15 @@ pub fn Game.new(
   claim result.puzzle == puzzle and result.hints == hints
   claim every face: Face { is_kept_if_playable(result, face, written[face]) }
 
-  var letters = hints
-  for edge in puzzle.starting_edges { letters[edge] = puzzle.hidden.letters[edge] }
+  prove every edge in puzzle.starting_edges {
+    hints[edge] is none or hints[edge] == puzzle.hidden.letters[edge]
+  }
+
+  var letters = no_letters
+  for edge in 0..edge_count {
+    is_starting = puzzle.starting_edges.has(edge)
+    letters[edge] = if is_starting { puzzle.hidden.letters[edge] } else { hints[edge] }
+  }
 
   var game = Game { puzzle, hints, written: nothing_written, letters }
   for face in 0..face_count {
@@ -68,7 +75,7 @@ pub fn Game.new(
   game
 }
 
-spec fn is_kept_if_playable(game: Game, face: Face, offered: Reading?) -> Bool {
+pub spec fn is_kept_if_playable(game: Game, face: Face, offered: Reading?) -> Bool {
   reading = offered else return game.written[face] is none
   is_playable = listed_words.has(reading.word) and fits(game.ring(face), reading.word, reading.way)
   game.written[face] == if is_playable { offered } else { none }
@@ -104,6 +111,8 @@ pub spec fn differs_only_on(face: Face, a: Game, b: Game) -> Bool {
     and a.hints == b.hints
     and every other: Face { other == face or a.written[other] == b.written[other] }
 }
+
+pub fn Game.with_words(self, written: Written) -> Game { Game(@puzzle, @hints, written) }
 
 // The letters that the face shares with other written words stay.
 pub fn Game.without_word(self, face: Face) -> Game {
@@ -144,7 +153,9 @@ pub fn Game.with_word(self, face: Face, reading: Reading) -> Game? {
   game
 }
 
-spec fn Game.is_right(self, edge: Edge) -> Bool { @letters[edge] == @puzzle.hidden.letters[edge] }
+spec fn Game.is_right_so_far(self, face: Face, guide: Letters) -> Bool {
+  every edge in edges_of(face) { @letters[edge] is none or @letters[edge] == guide[edge] }
+}
 
 pub fn Game.status(self, face: Face) -> Status {
   claim (result is :impossible)
@@ -154,20 +165,27 @@ pub fn Game.status(self, face: Face) -> Status {
     listed_words.has(reading.word) and reads_as(@ring(face), reading.word)
   }
 
-  // A player whose letters are right so far is never told to give up on them.
-  spec is_right_so_far = every edge in edges_of(face) {
-    @letters[edge] is none or @letters[edge] == @puzzle.hidden.letters[edge]
+  // A player whose letters so far are some guide's is never told to give up on them.
+  claim every guide in @puzzle.guides.value {
+    if @is_right_so_far(face, guide) { result is not :impossible }
   }
-
-  claim if is_right_so_far { result is not :impossible }
 
   // An impossible face is never a dead end, since it has a wrong letter that can be erased.
-  claim if result is :impossible {
-    any edge in edges_of(face) { not @is_right(edge) and is_in_a_word(@written, edge) }
+  claim every guide in @puzzle.guides.value {
+    if result is :impossible and is_part_of(@hints, guide) {
+      any edge in edges_of(face) {
+        @letters[edge] != guide[edge] and is_in_a_word(@written, edge)
+      }
+    }
   }
 
-  prove reads_as(ring_at(@puzzle.hidden.letters, face), @puzzle.hidden.answers[face])
-  prove if is_right_so_far { could_read_as(@ring(face), @puzzle.hidden.answers[face]) }
+  prove every guide in @puzzle.guides.value {
+    if @is_right_so_far(face, guide) {
+      any word in listed_words { could_read_as(@ring(face), word) }
+    }
+  } by {
+    ball.part_of_a_finished_face_has_a_word(@ring(face), ring_at(guide, face))
+  }
 
   // The same ring spells both EARTH and HEART, so look first for the word that the player means.
   meant = @written[face]?.word else @puzzle.hidden.answers[face]
@@ -183,6 +201,40 @@ pub proof fn replaying_gives_the_same_game(game: Game) {
   shared_words_give_shared_letters(replayed, game)
   prove every face: Face { replayed.written[face] == game.written[face] }
   shared_words_give_shared_letters(game, replayed)
+}
+
+// A new game keeps all its words, if one set of letters has them all and the given letters too.
+pub proof fn words_that_agree_are_kept(game: Game, written: Written, letters: Letters) {
+  require every face: Face { is_kept_if_playable(game, face, written[face]) }
+  require is_part_of(game.hints, letters)
+  require every edge in game.puzzle.starting_edges {
+    letters[edge] == game.puzzle.hidden.letters[edge]
+  }
+
+  require every face: Face {
+    if written[face] is some(reading) {
+      listed_words.has(reading.word) and spells(letters, face, reading)
+    }
+  }
+
+  claim game.written == written
+
+  prove every face: Face {
+    if game.written[face] is not none {
+      every edge in edges_of(face) { game.letters[edge] == letters[edge] }
+    }
+  } by {
+    if game.written[face] is some(reading) {
+      a_word_settles_its_face(game.letters, letters, face, reading)
+    }
+  }
+
+  prove is_part_of(game.letters, letters)
+  prove every face: Face {
+    if written[face] is some(reading) { fits(game.ring(face), reading.word, reading.way) }
+  }
+
+  prove every face: Face { game.written[face] == written[face] }
 }
 
 // Letters that spell the word on its face, and add nothing elsewhere, are those that writing it
@@ -228,7 +280,7 @@ proof fn shared_words_give_shared_letters(fewer: Game, more: Game) {
   }
 }
 
-proof fn a_word_settles_its_face(a: Letters, b: Letters, face: Face, reading: Reading) {
+pub proof fn a_word_settles_its_face(a: Letters, b: Letters, face: Face, reading: Reading) {
   require spells(a, face, reading) and spells(b, face, reading)
   claim every edge in edges_of(face) { a[edge] == b[edge] }
 

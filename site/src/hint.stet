@@ -1,14 +1,16 @@
 // A hint reveals one letter of a closed ball, its guide, and moves the words that are in its way.
 import ./ball { Letters, is_closed, is_part_of, ring_at, write_at }
-import ./game { Game, Written }
+import ./game { Game, Written, a_word_settles_its_face, spells, words_that_agree_are_kept }
 import ./guide { guide_for }
-import ./ring { Reading, first_way, fits, reads_as }
-import ./shape { Edge, Face, edges_of, faces }
+import ./ring { Reading, could_read_as, first_way, fits, reads_as }
+import ./shape { Edge, Face, Side, edges_of, faces }
+import ./words { listed_words }
 
 // This is asked after every move, so it only looks for the guide if the face is full.
 pub fn has_hint(game: Game, face: Face) -> Bool {
   claim result == any edge in edges_of(face) { game.letters[edge] != guide_for(game)[edge] }
 
+  proof ball.a_closed_ball_has_no_blank(guide_for(game))
   game.ring(face).has(none) or game.ring(face) != ring_at(guide_for(game), face)
 }
 
@@ -28,6 +30,16 @@ pub fn with_hint(game: Game, face: Face) -> Game? {
     if is_right and result is some(hinted) { hinted.written[other] == game.written[other] }
   }
 
+  // A good word is never erased, and an earlier hint never changes.
+  claim every other: Face {
+    is_good = game.written[other] is some(own) and reads_as(ring_at(best, other), own.word)
+    if is_good and result is some(hinted) {
+      hinted.written[other]?.word == game.written[other]?.word
+    }
+  }
+
+  claim if result is some(hinted) { is_part_of(game.hints, hinted.hints) }
+
   // A clue's answer on its own face is never erased, however it lies.
   claim every other: Face {
     answer = game.puzzle.hidden.answers[other]
@@ -45,7 +57,17 @@ pub fn with_hint(game: Game, face: Face) -> Game? {
   guide = guide_for(game)
   differing = edges_of(face).filter(edge => game.letters[edge] != guide[edge])
   chosen = try differing.min_by(edge => game.letters[edge] is none)
-  with_revealed(game, chosen, guide)
+  prove needs_hint(game, face, chosen, guide)
+  hinted = with_revealed(game, chosen, guide)
+  prove if is_part_of(game.letters, guide) { hinted.written == game.written } by {
+    prove every other: Face { hinted.written[other] == game.written[other] } by {
+      if game.written[other] is some(reading) {
+        a_word_settles_its_face(game.letters, guide, other, reading)
+      }
+    }
+  }
+
+  hinted
 }
 
 // The edge has a wrong letter, or it's blank and the face has no wrong letter.
@@ -57,18 +79,23 @@ spec fn needs_hint(game: Game, face: Face, edge: Edge, guide: Letters) -> Bool {
   game.letters[edge] != guide[edge] and (game.letters[edge] is not none or has_no_mistake)
 }
 
-// This edge is the only new hint. A word only changes if it's in the way, and then it's turned to
-// lie as in the guide if it's good, and erased if it isn't.
-spec fn reveals(before: Game, edge: Edge, guide: Letters, after: Game) -> Bool {
+// This edge is the only new hint.
+spec fn reveals(before: Game, revealed: Edge, guide: Letters, after: Game) -> Bool {
   after.puzzle == before.puzzle
-    and (every other: Edge {
-      after.hints[other] == if other == edge { guide[edge] } else { before.hints[other] }
-    })
-    and every face: Face {
-      after.written[face] == before.written[face]
-        or (is_in_the_way(face, before, edge, guide, after.written)
-          and after.written[face] == laid_as_in(guide, face, before.written[face]))
+    and gives_way(before, revealed, guide, after.written)
+    and every edge: Edge {
+      after.hints[edge] == if edge == revealed { guide[edge] } else { before.hints[edge] }
     }
+}
+
+// A word only changes if it's in the way, and then it's turned if it's good, and erased if it
+// isn't.
+spec fn gives_way(before: Game, revealed: Edge, guide: Letters, after: Written) -> Bool {
+  every face: Face {
+    after[face] == before.written[face]
+      or (is_in_the_way(face, before, revealed, guide, after)
+        and after[face] == laid_as_in(guide, face, before.written[face]))
+  }
 }
 
 // The face has a wrong letter on the revealed edge, or on one that it shares with a turned word.
@@ -91,25 +118,103 @@ pub fn is_turned(face: Face, before: Written, after: Written) -> Bool {
   after[face] is not none and after[face] != before[face]
 }
 
-// A turned word has only the guide's letters, so no word is moved twice.
 fn with_revealed(game: Game, revealed: Edge, guide: Letters) -> Game {
-  var letters = copy game.letters, written = copy game.written, hints = copy game.hints
+  proved require game.puzzle.guides.value.has(guide) and is_part_of(game.hints, guide)
+  claim reveals(game, revealed, guide, result)
+
+  var hints = copy game.hints
   hints[revealed] = guide[revealed]
-  letters[revealed] = guide[revealed]
-  while faces.first_where(face => clashes(letters, face, written[face])) is some(face) {
-    written[face] = laid_as_in(guide, face, written[face])
-    if written[face] is some(turned) { write_at(edit letters, face, turned.by_side()) }
+  proof ball.a_closed_ball_has_no_blank(guide)
+  (written, letters) = make_way(game, revealed, guide)
+  prove is_part_of(hints, guide)
+  hinted = Game(game.puzzle, hints, written)
+  proof words_that_agree_are_kept(hinted, written, letters)
+  hinted
+}
+
+// Returns the words that are left, and letters that spell them all. A turned word has only the
+// guide's letters, so no word is moved twice.
+fn make_way(game: Game, revealed: Edge, guide: Letters) -> (Written, Letters) {
+  proved require every edge: Edge { guide[edge] is not none }
+  claim gives_way(game, revealed, guide, result.0)
+  claim result.1[revealed] == guide[revealed]
+  claim every edge: Edge {
+    result.1[edge] == game.letters[edge] or result.1[edge] == guide[edge]
   }
 
-  Game(game.puzzle, hints, written)
+  claim every face: Face {
+    if result.0[face] is some(reading) {
+      listed_words.has(reading.word) and spells(result.1, face, reading)
+    }
+  }
+
+  var letters = copy game.letters, written = copy game.written
+  letters[revealed] = guide[revealed]
+  while faces.first_where(face => clashes(letters, face, written[face])) is some(face) {
+    invariant gives_way(game, revealed, guide, written)
+    invariant every edge: Edge {
+      letters[edge]
+        == if is_settled(edge, revealed, game.written, written) {
+          guide[edge]
+        } else {
+          game.letters[edge]
+        }
+    }
+
+    spec earlier = written
+    prove not is_turned(face, game.written, written)
+    prove written[face] == game.written[face]
+    prove any edge in edges_of(face) { letters[edge] != game.letters[edge] }
+    prove is_in_the_way(face, game, revealed, guide, written)
+    written[face] = laid_as_in(guide, face, written[face])
+    prove written[face] != game.written[face]
+    prove every other: Face {
+      is_turned(other, game.written, written)
+        == if other == face {
+          written[face] is not none
+        } else {
+          is_turned(other, game.written, earlier)
+        }
+    }
+
+    prove every other: Face {
+      if is_in_the_way(other, game, revealed, guide, earlier) {
+        is_in_the_way(other, game, revealed, guide, written)
+      }
+    }
+
+    if written[face] is some(turned) {
+      proof ring.reaches_every_side(turned.way)
+      prove every side: Side { guide[edges_of(face)[side]] == turned.by_side()[side] }
+      write_at(edit letters, face, turned.by_side())
+    }
+  }
+
+  (written, letters)
+}
+
+spec fn is_settled(edge: Edge, revealed: Edge, before: Written, after: Written) -> Bool {
+  edge == revealed or any face: Face { edges_of(face).has(edge) and is_turned(face, before, after) }
 }
 
 fn clashes(letters: Letters, face: Face, written: Reading?) -> Bool {
+  claim result
+    == (written is some(reading) and any position: Side {
+      letter = letters[edges_of(face)[reading.way.side_of(position)]]
+      letter is not none and letter != reading.word[position]
+    })
+
   written is some(reading) and not fits(ring_at(letters, face), reading.word, reading.way)
 }
 
 // Returns the word as it lies in the guide, or none if it isn't good.
 fn laid_as_in(guide: Letters, face: Face, written: Reading?) -> Reading? {
+  claim (result is not none)
+    == (written is some(own) and could_read_as(ring_at(guide, face), own.word))
+  claim if result is some(turned) {
+    written?.word == turned.word and not clashes(guide, face, result)
+  }
+
   reading = try written
   Reading { ..reading, way: try first_way(ring_at(guide, face), reading.word) }
 }

@@ -120,7 +120,7 @@ pub fn take_back() {
   if not @history.undo(edit written) { return }
   changed = faces.first_where(face => written[face] != @game.written[face])
     else panic("only a move that changes a word is recorded")
-  if change_to(Game(@game.puzzle, @game.hints, written)) { select(changed) }
+  if change_to(@game.with_words(written)) { select(changed) }
 }
 
 // The words from before a hint may clash with it, so Undo doesn't go back past one.

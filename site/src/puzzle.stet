@@ -45,16 +45,20 @@ pub type Puzzle {
   pub readonly guides: Frozen<List<Letters>>,
 }
   claim @guides.value.has(@hidden.letters)
-  claim every letters: Letters {
-    @guides.value.has(letters)
-      == if @id.level.has_clues {
-        letters == @hidden.letters
-      } else {
-        is_closed(letters) and is_part_of(@hidden.letters_on(@starting_edges), letters)
-      }
+  claim every guide in @guides.value { is_solution(guide, @hidden, @starting_edges) }
+  claim if @id.level.has_clues {
+    every guide in @guides.value { guide == @hidden.letters }
+  } else {
+    every letters: Letters {
+      if is_solution(letters, @hidden, @starting_edges) { @guides.value.has(letters) }
+    }
   }
   claim @starting_edges.size == @id.level.starting_letters
   claim @starting_edges.all_distinct(edge => edge)
+
+pub spec fn is_solution(letters: Letters, hidden: Ball, starting_edges: [Edge]) -> Bool {
+  is_closed(letters) and every edge in starting_edges { letters[edge] == hidden.letters[edge] }
+}
 
 pub fn Puzzle.new(id: PuzzleId) -> Puzzle {
   claim result.id == id
@@ -68,13 +72,32 @@ pub fn Puzzle.new(id: PuzzleId) -> Puzzle {
     closed_balls(hidden.letters_on(starting_edges))
   }
 
+  prove is_closed(hidden.letters)
   Puzzle { id, hidden, starting_edges, guides: Frozen.of(guides) }
 }
 
-pub fn Puzzle.has_guide_for(self, hints: Letters) -> Bool {
-  claim result == any guide in @guides.value { is_part_of(hints, guide) }
+pub spec fn Puzzle.has_guide_for(self, hints: Letters) -> Bool {
+  any guide in @guides.value { is_part_of(hints, guide) }
+}
 
-  @guides.value.any(guide => is_part_of(hints, guide))
+pub fn Puzzle.guides_with(self, hints: Letters) -> List<Letters> {
+  claim every guide: Letters {
+    result.has(guide) == (@guides.value.has(guide) and is_part_of(hints, guide))
+  }
+
+  claim result.is_empty() != @has_guide_for(hints)
+
+  @guides.value.filter(guide => has_hints(guide, hints))
+}
+
+fn has_hints(guide: Letters, hints: Letters) -> Bool {
+  claim result == is_part_of(hints, guide)
+
+  for edge, hint in hints {
+    if hint is not none and guide[edge] != hint { return false }
+  }
+
+  true
 }
 
 pub fn Puzzle.clue(self, face: Face) -> Text? {

@@ -1,6 +1,6 @@
 // What the browser keeps: the player's work on every ball, and which one was played last.
 import json { Json }
-import ./ball { Letters, no_letters }
+import ./ball { Letters, is_part_of, no_letters }
 import ./game { Game, Written, nothing_written, replaying_gives_the_same_game }
 import ./puzzle { Puzzle, PuzzleId }
 import ./shape { Edge }
@@ -21,7 +21,7 @@ SavedGame is Json
 
 fn SavedGame.new(game: Game) -> SavedGame {
   claim result.id == game.puzzle.id and result.written == game.written
-  claim result.hints(game.puzzle) == game.hints
+  claim result.lists(game.hints, game.puzzle)
 
   var saved = SavedGame {
     id: game.puzzle.id,
@@ -31,6 +31,10 @@ fn SavedGame.new(game: Game) -> SavedGame {
   }
 
   for edge, hint in game.hints {
+    invariant saved.id == game.puzzle.id and saved.written == game.written
+    invariant saved.lists_only(game.hints, game.puzzle)
+    invariant every done in 0..edge { game.hints[done] is none or saved.has_hint_on(done) }
+
     letter = hint else continue
     if hint == game.puzzle.hidden.letters[edge] {
       saved.revealed_edges.push(edge)
@@ -42,15 +46,51 @@ fn SavedGame.new(game: Game) -> SavedGame {
   saved
 }
 
+spec fn SavedGame.lists(self, hints: Letters, puzzle: Puzzle) -> Bool {
+  @lists_only(hints, puzzle) and every edge: Edge { hints[edge] is none or @has_hint_on(edge) }
+}
+
+spec fn SavedGame.lists_only(self, hints: Letters, puzzle: Puzzle) -> Bool {
+  (every edge in @revealed_edges { hints[edge] == puzzle.hidden.letters[edge] })
+    and every hint in @other_hints { hints[hint.edge] == hint.letter }
+}
+
+spec fn SavedGame.has_hint_on(self, edge: Int) -> Bool {
+  (any revealed in @revealed_edges { revealed == edge })
+    or any hint in @other_hints { hint.edge == edge }
+}
+
 // A hint is left out if no guide has it together with the ones before it.
 fn SavedGame.hints(self, puzzle: Puzzle) -> Letters {
   claim puzzle.has_guide_for(result)
+  claim every listed: Letters {
+    if @lists(listed, puzzle) and puzzle.has_guide_for(listed) { result == listed }
+  }
 
   var hints = puzzle.hidden.letters_on(@revealed_edges)
-  for hint in @other_hints {
+  prove is_part_of(hints, puzzle.hidden.letters)
+  for at, hint in @other_hints {
+    invariant puzzle.has_guide_for(hints)
+    invariant every edge in @revealed_edges {
+      hints[edge] == puzzle.hidden.letters[edge] or puzzle.hidden.letters[edge] is none
+    }
+
+    invariant every listed: Letters {
+      if @lists(listed, puzzle) and puzzle.has_guide_for(listed) {
+        is_part_of(hints, listed)
+          and every done in @other_hints[..at] { hints[done.edge] is not none }
+      }
+    }
+
     var more = hints
     more[hint.edge] = hint.letter
-    if hints[hint.edge] is none and puzzle.has_guide_for(more) { hints = more }
+    prove every listed: Letters {
+      if @lists(listed, puzzle) and puzzle.has_guide_for(listed) {
+        is_part_of(more, listed) and puzzle.has_guide_for(more)
+      }
+    }
+
+    if hints[hint.edge] is none and not puzzle.guides_with(more).is_empty() { hints = more }
   }
 
   hints
