@@ -60,12 +60,6 @@ pub proof fn a_closed_ball_has_no_blank(letters: Letters) {
   prove every face: Face {
     every edge in edges_of(face) { letters[edge] is not none }
   }
-
-  prove every edge: Edge {
-    any face in faces { edges_of(face).has(edge) }
-  } by {
-    cases edge
-  }
 }
 
 pub type Ball { pub readonly letters: Letters, pub readonly answers: [Word; 12] }

@@ -71,7 +71,6 @@ fn fillings_of(word: Word, around: Ring) -> List<Word> {
   } by {
     if first_way(as_ring(filling), word) is some(way) {
       ring.reaches_every_side(way)
-      prove every position: Side { filling[way.side_of(position)] == word[position] }
       prove every side: Side { filling[side] == Reading { word, way }.by_side()[side] }
       prove filling == Reading { word, way }.by_side()
       prove ways.has(way) and fits(around, word, way)
@@ -113,25 +112,21 @@ fn fill(letters: Letters, gaps: [Gap]) -> List<Letters> {
     write_at(edit filled, tightest.face, filling)
     prove tightest.fillings.has(filling)
     prove is_part_of(letters, filled) and ring_at(filled, tightest.face) == as_ring(filling)
-    prove every face: Face {
-      every filling2: Word {
-        if agrees(ring_at(filled, face), filling2) { agrees(ring_at(letters, face), filling2) }
-      }
-    }
 
-    prove every whole: Letters {
-      if is_part_of(letters, whole) and ring_at(whole, tightest.face) == as_ring(filling) {
-        is_part_of(filled, whole)
+    // More letters can only rule fillings out.
+    prove every face: Face {
+      every later: Word {
+        if agrees(ring_at(filled, face), later) { agrees(ring_at(letters, face), later) }
       }
     }
 
     found.append(fill(filled, others.map(gap => gap.narrowed_by(filled))))
   }
 
+  // Any closed ball has one of the fillings that were tried.
   prove every whole: Letters {
     if is_closed(whole) and is_part_of(letters, whole) { found.has(whole) }
   } by {
-    prove is_finished(ring_at(whole, tightest.face))
     if ring_at(whole, tightest.face) is [some(a), some(b), some(c), some(d), some(e)] {
       prove ring_at(whole, tightest.face) == as_ring([a, b, c, d, e])
       prove agrees(ring_at(letters, tightest.face), [a, b, c, d, e])

@@ -233,8 +233,6 @@ pub proof fn words_that_agree_are_kept(game: Game, written: Written, letters: Le
   prove every face: Face {
     if written[face] is some(reading) { fits(game.ring(face), reading.word, reading.way) }
   }
-
-  prove every face: Face { game.written[face] == written[face] }
 }
 
 // Letters that spell the word on its face, and add nothing elsewhere, are those that writing it

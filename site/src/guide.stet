@@ -35,6 +35,7 @@ pub fn guide_for(game: Game) -> Letters {
   best
 }
 
+// Each part only settles a tie in those before it.
 fn merit(game: Game, guide: Letters) -> (Int, Int, Bool) {
   good = faces.count(face => is_good(game, face, guide))
   in_place = faces.count(face => is_in_place(game, face, guide))

@@ -126,7 +126,6 @@ fn with_revealed(game: Game, revealed: Edge, guide: Letters) -> Game {
   hints[revealed] = guide[revealed]
   proof ball.a_closed_ball_has_no_blank(guide)
   (written, letters) = make_way(game, revealed, guide)
-  prove is_part_of(hints, guide)
   hinted = Game(game.puzzle, hints, written)
   proof words_that_agree_are_kept(hinted, written, letters)
   hinted
@@ -161,27 +160,11 @@ fn make_way(game: Game, revealed: Edge, guide: Letters) -> (Written, Letters) {
         }
     }
 
-    spec earlier = written
-    prove not is_turned(face, game.written, written)
+    // A word that clashes hasn't been moved yet.
     prove written[face] == game.written[face]
-    prove any edge in edges_of(face) { letters[edge] != game.letters[edge] }
     prove is_in_the_way(face, game, revealed, guide, written)
     written[face] = laid_as_in(guide, face, written[face])
     prove written[face] != game.written[face]
-    prove every other: Face {
-      is_turned(other, game.written, written)
-        == if other == face {
-          written[face] is not none
-        } else {
-          is_turned(other, game.written, earlier)
-        }
-    }
-
-    prove every other: Face {
-      if is_in_the_way(other, game, revealed, guide, earlier) {
-        is_in_the_way(other, game, revealed, guide, written)
-      }
-    }
 
     if written[face] is some(turned) {
       proof ring.reaches_every_side(turned.way)

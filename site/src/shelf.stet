@@ -31,7 +31,6 @@ fn SavedGame.new(game: Game) -> SavedGame {
   }
 
   for edge, hint in game.hints {
-    invariant saved.id == game.puzzle.id and saved.written == game.written
     invariant saved.lists_only(game.hints, game.puzzle)
     invariant every done in 0..edge { game.hints[done] is none or saved.has_hint_on(done) }
 
@@ -68,9 +67,7 @@ fn SavedGame.hints(self, puzzle: Puzzle) -> Letters {
   }
 
   var hints = puzzle.hidden.letters_on(@revealed_edges)
-  prove is_part_of(hints, puzzle.hidden.letters)
   for at, hint in @other_hints {
-    invariant puzzle.has_guide_for(hints)
     invariant every edge in @revealed_edges {
       hints[edge] == puzzle.hidden.letters[edge] or puzzle.hidden.letters[edge] is none
     }
@@ -84,11 +81,6 @@ fn SavedGame.hints(self, puzzle: Puzzle) -> Letters {
 
     var more = hints
     more[hint.edge] = hint.letter
-    prove every listed: Letters {
-      if @lists(listed, puzzle) and puzzle.has_guide_for(listed) {
-        is_part_of(more, listed) and puzzle.has_guide_for(more)
-      }
-    }
 
     if hints[hint.edge] is none and not puzzle.guides_with(more).is_empty() { hints = more }
   }
