@@ -35,8 +35,13 @@ view Rules() {
     </li>
     <li>
       <b>"The blue letters come from a completed ball,"</b>
-      " and the clues lead to its words. But any of the {listed_words.size.with_commas()} listed words counts. "
-      "Hint reveals another of that ball's letters, in purple."
+      " and the clues lead to its words. But any of the {listed_words.size.with_commas()} listed words counts."
+    </li>
+    <li>
+      <b>"Hint reveals one letter, in purple,"</b>
+      " which stays until you start over. It comes from the clues' ball, or on Clueless, from the "
+      "closed ball that has the most of your words. A word in its way is turned if that ball has it "
+      "on the same face, and is erased if not. Undo doesn't go back past a hint."
     </li>
     <li>
       <b>"A red face is impossible."</b>
