@@ -1,9 +1,9 @@
 // A game is a puzzle, the words that the player has written, and the letters that hints revealed.
-import ./ball { Letters, is_closed, is_part_of, no_letters, ring_at, write_at }
+import ./ball { Letters, is_part_of, no_letters, ring_at, write_at }
 import ./puzzle { Puzzle }
 import ./ring { Reading, Ring, Status, could_read_as, fits, reads_as }
 import ./shape { Edge, Face, Side, edge_count, edges_of, face_count }
-import ./words { Word, listed_words }
+import ./words { listed_words }
 
 pub type Written = [Reading?; 12]
 

@@ -1,7 +1,7 @@
 // Which closed ball a hint comes from.
 import ./ball { Letters, is_closed, is_part_of, ring_at }
 import ./game { Game, a_word_settles_its_face }
-import ./ring { could_read_as, first_way, fits }
+import ./ring { first_way, fits }
 import ./shape { Face, edges_of, faces }
 
 pub fn guide_for(game: Game) -> Letters {
