@@ -83,6 +83,16 @@ pub spec fn is_kept_if_playable(game: Game, face: Face, offered: Reading?) -> Bo
 
 pub fn Game.ring(self, face: Face) -> Ring { ring_at(@letters, face) }
 
+// The starting letters and the hints.
+pub fn Game.given(self) -> Letters {
+  claim every edge: Edge {
+    result[edge]
+      == if @puzzle.starting_edges.has(edge) { @puzzle.hidden.letters[edge] } else { @hints[edge] }
+  }
+
+  @with_words(nothing_written).letters
+}
+
 pub fn Game.is_begun(self) -> Bool { @written != nothing_written or @hints != no_letters }
 
 fn Game.add(edit self, face: Face, reading: Reading) -> Bool {

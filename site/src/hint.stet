@@ -180,7 +180,7 @@ spec fn is_settled(edge: Edge, revealed: Edge, before: Written, after: Written) 
   edge == revealed or any face: Face { edges_of(face).has(edge) and is_turned(face, before, after) }
 }
 
-fn clashes(letters: Letters, face: Face, written: Reading?) -> Bool {
+pub fn clashes(letters: Letters, face: Face, written: Reading?) -> Bool {
   claim result
     == (written is some(reading) and any position: Side {
       letter = letters[edges_of(face)[reading.way.side_of(position)]]
@@ -191,7 +191,7 @@ fn clashes(letters: Letters, face: Face, written: Reading?) -> Bool {
 }
 
 // Returns the word as it lies in the guide, or none if it isn't good.
-fn laid_as_in(guide: Letters, face: Face, written: Reading?) -> Reading? {
+pub fn laid_as_in(guide: Letters, face: Face, written: Reading?) -> Reading? {
   claim (result is not none)
     == (written is some(own) and could_read_as(ring_at(guide, face), own.word))
   claim if result is some(turned) {

@@ -65,5 +65,12 @@ pub fn across(face: Face, side: Side) -> (Face, Side) {
 
 pub fn neighbors(face: Face) -> List<Face> { sides.map(side => across(face, side).0) }
 
+// How many edges have to be crossed to get from one face to another.
+pub fn steps_between(from: Face, to: Face) -> Int {
+  if from == to { return 0 }
+  near = neighbors(from)
+  if near.has(to) { 1 } else if neighbors(to).any(other => near.has(other)) { 2 } else { 3 }
+}
+
 // People count the faces from 1.
 pub fn number_of(face: Face) -> Int { face + 1 }

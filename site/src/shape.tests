@@ -14,3 +14,9 @@ test "three faces meet at every corner" {
 
   expect at == start
 }
+
+test "a face has five neighbors, five beyond those, and one opposite" {
+  face = each(0..12)
+  steps = faces.map(other => steps_between(face, other))
+  expect steps.sorted() == [0, 1, 1, 1, 1, 1, 2, 2, 2, 2, 2, 3]
+}
