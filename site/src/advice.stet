@@ -1,11 +1,13 @@
-// The sentence under the field, which says how things stand on the selected face, and the one
-// about the words that a hint turned.
+// The sentence under the field, which says how things stand on the selected face, and the messages
+// about the words that a move or a hint changed.
 import ./blame { blocked_by, remedies }
 import ./board { Board }
 import ./draft { Draft }
 import ./game { Game }
+import ./layout { turned_faces }
 import ./ring { count_fitting }
 import ./shape { Face, number_of, side_count }
+import ./verdict { Verdict }
 import ./words { Word, listed_words, spell }
 
 pub data Advice { text: Text, is_warning: Bool = false }
@@ -34,28 +36,53 @@ pub fn about_face(game: Game, board: Board, face: Face) -> Advice {
   }
 }
 
-pub fn about_draft(game: Game, draft: Draft, face: Face) -> Advice {
+pub fn about_draft(game: Game, draft: Draft, face: Face, verdict: Verdict) -> Advice {
   typed = spell(draft.letters)
-  match draft.verdict(game, face) {
+  match verdict {
     :too_short => Advice {
       text: "{(side_count - draft.letters.size).with_noun("letter", "letters")} to go.",
     }
-    :ready(_) => match draft.ways_on(game, face).size {
-      1 => Advice { text: "{typed} fits. Press Enter to write it." }
-      count => Advice {
-        text: "{typed} fits in {count} ways. Turn it, or press Enter for this one.",
+    :ready(layouts) => {
+      fit = match layouts.size {
+        1 => "{typed} fits. Press Enter to write it."
+        count => "{typed} fits in {count} ways. Turn it, or press Enter for this one."
+      }
+
+      layout = verdict.layout_after(draft.turns) else panic("the word is ready")
+      turned = name_turned(game, face, layout)
+      Advice {
+        text: if turned.is_empty() { fit } else { "{fit} {in_a_row(turned, "and")} would turn." },
       }
     }
     :unlisted => warning("{typed} isn't in the word list.")
-    :clashes_with_given_letters =>
+    :clashes(:given_letters) =>
       warning("{typed} doesn't fit the given letters, whichever way it's turned.")
-    :clashes_with_words(others) => warning("{typed} clashes with {name_faces(others, "and")}.")
+    :clashes(:any_of(others)) => warning("{typed} clashes with {name_faces(others, "or")}.")
+    :clashes(:all_of(others)) => warning("{typed} clashes with {name_faces(others, "and")}.")
   }
 }
 
+// Returns none if writing on the face turned no other word.
+pub fn about_making_room(game: Game, face: Face, layout: Game) -> Text? {
+  turned = name_turned(game, face, layout)
+  if turned.is_empty() { none } else { "{were(turned, "turned")} to make room." }
+}
+
 pub fn about_turned(turned: [Word]) -> Text {
-  verb = if turned.size == 1 { "was" } else { "were" }
-  "{in_a_row(turned.map(word => spell(word)), "and")} {verb} turned to fit the hint."
+  "{were(turned.map(word => spell(word)), "turned")} to fit the hint."
+}
+
+fn were(names: [Text], done: Str) -> Text {
+  "{in_a_row(names, "and")} {if names.size == 1 { "was" } else { "were" }} {done}"
+}
+
+// A word that's on several faces is told apart by its face.
+fn name_turned(game: Game, face: Face, layout: Game) -> List<Text> {
+  turned_faces(game, face, layout).map(other => {
+    own = layout.written[other] else panic("a turned word is written")
+    is_repeated = layout.written.count(reading => reading?.word == own.word) > 1
+    if is_repeated { "{spell(own.word)} on face {number_of(other)}" } else { spell(own.word) }
+  })
 }
 
 pub fn words_that_fit(game: Game, face: Face) -> Text {

@@ -2,8 +2,8 @@
 // and look up each bead's letter by its edge, so they can't disagree.
 import ./ball { Letters, ring_at }
 import ./draft { Draft }
-import ./game { Game, spells, writing_gives }
-import ./ring { Reading, Ring, Status, Way, could_read_as, reads_as }
+import ./game { Game }
+import ./ring { Ring, Status, Way, could_read_as, reads_as }
 import ./shape { Edge, Face, edge_count, edges_of, face_count, faces }
 import ./words { Letter, listed_words }
 
@@ -44,11 +44,6 @@ pub fn Board.with_draft(game: Game, face: Face, draft: Draft) -> Board {
   // Typing never hides or changes a starting letter, a hint or another face's word.
   claim has_letters_of(rest, result.letters)
 
-  // What's shown is what Enter would write.
-  claim if draft.verdict(game, face) is :ready(reading) {
-    game.with_word(face, reading)?.letters == result.letters
-  }
-
   // Each flag is true of the letters that are shown, including the typed ones.
   claim result.statuses == Board(rest).statuses
   claim every other: Face {
@@ -72,15 +67,46 @@ pub fn Board.with_draft(game: Game, face: Face, draft: Draft) -> Board {
     more_letters_keep_a_status_true(rest, board.letters, other)
   }
 
-  prove every reading: Reading {
-    if draft.verdict(game, face) == :ready(reading) {
-      game.with_word(face, reading)?.letters == board.letters
-    }
-  } by {
-    writing_gives(board.letters, game, face, reading)
+  board
+}
+
+// Shows the game that Enter would give. A face keeps its flag if the turned words leave it true,
+// and no face gets a new one until the word is written.
+pub fn Board.with_layout(game: Game, face: Face, layout: Game) -> Board {
+  // What's shown is what Enter would write.
+  claim result.letters == layout.letters
+
+  // Each flag is true of the letters that are shown, and was there before.
+  claim every other: Face {
+    is_true_of(ring_at(result.letters, other), result.statuses[other])
   }
 
-  board
+  claim every other: Face {
+    result.statuses[other] is :open
+      or is_same_flag(result.statuses[other], game.without_word(face).status(other))
+  }
+
+  (rest, turned) = (game.without_word(face), layout.without_word(face))
+  Board {
+    letters: layout.letters,
+    origins: List.filled_by(edge_count, edge => if edges_of(face).has(edge) {
+      :drafted
+    } else {
+      origin_of(layout, edge)
+    }),
+    statuses: faces.map(other => lasting_flag(rest, turned, other)),
+  }
+}
+
+fn lasting_flag(before: Game, after: Game, face: Face) -> Status {
+  status = after.status(face)
+  if status is not :open and is_same_flag(status, before.status(face)) { status } else { :open }
+}
+
+table is_same_flag(a: Status, b: Status) -> Bool {
+  :impossible  | :impossible  => true
+  :finished(_) | :finished(_) => true
+  _            | _            => false
 }
 
 spec fn has_letters_of(game: Game, letters: Letters) -> Bool {

@@ -1,9 +1,9 @@
 // A draft is the word that's being typed. The player gives the letters, and this finds where they
-// go.
-import ./game { Game, is_in_a_word }
-import ./ring { Reading, Ring, Way, could_read_as, first_way, fits, ways }
-import ./shape { Face, Side, across, edges_of, side_count }
-import ./words { Letter, as_word, letters_in, listed_words }
+// go among those on the ball, without turning any other word.
+import ./game { Game }
+import ./ring { Reading, Ring, Way, fits, ways }
+import ./shape { Face, Side, side_count }
+import ./words { Letter, letters_in }
 
 pub type Typed = List<Letter> where it.size <= side_count
 
@@ -86,115 +86,6 @@ pub proof fn turning_a_draft_reaches(wanted: Way, letters: Typed, game: Game, fa
   if choices.find_where(way => placed(letters, way) == placed(letters, wanted)) is some(turns) {
     prove Draft { letters, turns }.way_on(game, face) == choices[turns]
   }
-}
-
-pub type Verdict =
-  | too_short
-  | ready(Reading)
-  | unlisted
-  | clashes_with_given_letters
-  // The draft would fit if the words on these faces were gone.
-  | clashes_with_words(List<Face>)
-
-pub fn Draft.verdict(self, game: Game, face: Face) -> Verdict {
-  spec around = game.without_word(face).ring(face)
-
-  // A listed word is refused only if it fits at no turn and in neither direction.
-  claim (result is :ready(_))
-    == (as_word(@letters) is some(whole)
-      and listed_words.has(whole)
-      and could_read_as(around, whole))
-
-  // What's ready is the word that was typed, where it was shown, and the game will take it.
-  claim if result is :ready(reading) {
-    as_word(@letters) == reading.word
-      and @way_on(game, face) == reading.way
-      and game.with_word(face, reading) is not none
-  }
-
-  claim (result is :unlisted) == (as_word(@letters) is some(whole) and not listed_words.has(whole))
-  claim (result is :too_short)
-    == (@letters.size < side_count and any way: Way { fits(around, @letters, way) })
-
-  word = as_word(@letters)
-  if word is some(whole) and not listed_words.has(whole) { return :unlisted }
-  prove if word is some(whole) {
-    could_read_as(around, whole) == (first_way(around, whole) is not none)
-  }
-
-  way = @way_on(game, face) else return @explain_clash(game, face)
-  if word is some(whole) { :ready(Reading { word: whole, way }) } else { :too_short }
-}
-
-// Blames as few neighbors as it can.
-fn Draft.explain_clash(self, game: Game, face: Face) -> Verdict {
-  proved require @way_on(game, face) is none
-  spec given = Game(game.puzzle, game.hints).ring(face)
-  claim match result {
-    :clashes_with_given_letters => every way: Way { not fits(given, @letters, way) }
-    :clashes_with_words(blamed) => not blamed.is_empty()
-      and any way: Way { fits(given, @letters, way) }
-    else => false
-  }
-
-  // The player is only sent to a neighbor that has a word to erase.
-  claim if result is :clashes_with_words(blamed) {
-    every other in blamed { other != face and game.written[other] is not none }
-  }
-
-  // Those are just the neighbors in the way, at one of the places that the given letters allow.
-  claim if result is :clashes_with_words(blamed) {
-    any way: Way {
-      fits(given, @letters, way) and every other: Face {
-        blamed.has(other) == is_in_the_way(other, game.without_word(face), face, @letters, way)
-      }
-    }
-  }
-
-  unplayed = Game(game.puzzle, game.hints)
-  rest = game.without_word(face)
-  clashes = @ways_on(unplayed, face).map(way => (way, @neighbors_against(rest, face, way)))
-  (closest, fewest) =
-    clashes.min_by(((_, neighbors)) => neighbors.size) else return :clashes_with_given_letters
-  in_the_way = fewest.sorted()
-  prove fits(given, @letters, closest)
-  prove every other: Face {
-    in_the_way.has(other) == is_in_the_way(other, rest, face, @letters, closest)
-  }
-
-  :clashes_with_words(in_the_way)
-}
-
-// The other face shares an edge that has a different letter from the one that would be typed there.
-spec fn is_in_the_way(other: Face, game: Game, face: Face, letters: Typed, way: Way) -> Bool {
-  any position, letter in letters {
-    edge = edges_of(face)[way.side_of(position)]
-    other != face
-      and edges_of(other).has(edge)
-      and game.letters[edge] is not none
-      and game.letters[edge] != letter
-  }
-}
-
-fn Draft.neighbors_against(self, game: Game, face: Face, way: Way) -> List<Face> {
-  proved require game.written[face] is none
-  proved require fits(Game(game.puzzle, game.hints).ring(face), @letters, way)
-  claim result.is_empty() == fits(game.ring(face), @letters, way)
-  claim every other in result { other != face and game.written[other] is not none }
-  claim every other: Face {
-    result.has(other) == is_in_the_way(other, game, face, @letters, way)
-  }
-
-  var neighbors = List<Face>()
-  for position, letter in @letters {
-    side = way.side_of(position)
-    if game.ring(face)[side] is some(written) and written != letter {
-      prove is_in_a_word(game.written, edges_of(face)[side])
-      neighbors.push(across(face, side).0)
-    }
-  }
-
-  neighbors
 }
 
 // Returns the face's written word in the next way that it fits, or none if it has only one.

@@ -1,26 +1,10 @@
 import ./helpers { Move, after_move, after_writing, first_game, played, shown, solved_on }
-import ./words { spell, word }
+import ./words { spell }
 import ./puzzle { PuzzleId }
 
 expect spell(Draft("a b-c1defg").letters) == "ABCDE"
 expect distinct_ways([none; 5], Draft("shore").letters).size == 10
 expect distinct_ways([none; 5], Draft("level").letters).size == 5
-
-test "a draft is judged against the face's letters" {
-  game = first_game()
-  expect Draft("spi").verdict(game, 0) == :too_short
-  expect Draft("spice").verdict(game, 0)
-    == :ready(Reading { word: word("spice"), way: Way { start: 0 } })
-  expect Draft("spicz").verdict(game, 0) == :unlisted
-  expect Draft("space").verdict(game, 0) == :clashes_with_given_letters
-  expect Draft("spar").verdict(game, 0) == :clashes_with_given_letters
-}
-
-test "a clash is blamed on just the neighbors that are in the way" {
-  game = solved_on([0, 1, 2, 5])
-  expect Draft("slice").verdict(game, 0) == :clashes_with_words([2])
-  expect Draft("twice").verdict(game, 0) == :clashes_with_words([1, 2])
-}
 
 // Face 8 starts as ..DE., and DELVE's D has an E on each side of it.
 test "turning goes through the ways that a word fits, and comes back" {

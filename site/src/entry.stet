@@ -56,7 +56,7 @@ fn press_in_field(event: KeyEvent) {
 pub view Entry() {
   live number = number_of(play.selected)
   live advice = if play.is_drafting {
-    about_draft(play.game, play.draft, play.selected)
+    about_draft(play.game, play.draft, play.selected, play.verdict)
   } else {
     about_face(play.game, play.board, play.selected)
   }

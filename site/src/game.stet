@@ -245,21 +245,6 @@ pub proof fn words_that_agree_are_kept(game: Game, written: Written, letters: Le
   }
 }
 
-// Letters that spell the word on its face, and add nothing elsewhere, are those that writing it
-// gives.
-pub proof fn writing_gives(letters: Letters, game: Game, face: Face, reading: Reading) {
-  require spells(letters, face, reading)
-  require every edge: Edge {
-    edges_of(face).has(edge) or letters[edge] == game.without_word(face).letters[edge]
-  }
-
-  claim if game.with_word(face, reading) is some(next) { next.letters == letters }
-
-  if game.with_word(face, reading) is some(next) {
-    a_word_settles_its_face(letters, next.letters, face, reading)
-  }
-}
-
 // A game that has only some of another's words has only that game's letters.
 proof fn shared_words_give_shared_letters(fewer: Game, more: Game) {
   require fewer.puzzle == more.puzzle and fewer.hints == more.hints

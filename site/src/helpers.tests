@@ -1,6 +1,7 @@
 import ./ball { ring_at }
 import ./game { Game }
 import ./hint { with_hint }
+import ./layout { layouts_for }
 import ./puzzle { Puzzle, PuzzleId }
 import ./ring { Reading, first_way }
 import ./shape { Face }
@@ -8,6 +9,8 @@ import ./words { listed_words, spell, word }
 
 // Gentle ball 1. Its first three faces start as ..IC., .CA.. and ...OR, by side.
 pub fn first_game() -> Game { Game(Puzzle(PuzzleId {})) }
+
+pub fn tricky_game(number: Int) -> Game { Game(Puzzle(PuzzleId { level: :tricky, number })) }
 
 pub fn clueless_game() -> Game { Game(Puzzle(PuzzleId { level: :clueless })) }
 
@@ -20,6 +23,11 @@ pub fn shown(game: Game, face: Face) -> Text {
 pub fn after_writing(game: Game, face: Face, text: Str) -> Game {
   way = first_way(game.without_word(face).ring(face), word(text)) else panic("the word fits")
   game.with_word(face, Reading { word: word(text), way }) else panic("the word is listed")
+}
+
+// Writes the word as Enter does, turning others if that's best.
+pub fn after_enter(game: Game, face: Face, text: Str) -> Game {
+  layouts_for(game, face, word(text)).first() else panic("{text} has a layout")
 }
 
 pub fn hidden_reading(puzzle: Puzzle, face: Face) -> Reading {

@@ -77,8 +77,8 @@ fn plain_hint(game: Game, selected: Face, guide: Letters) -> (Letters, List<Text
 fn after_good_word(game: Game, face: Face, pick: u16, turns: u8) -> Game {
   guide = game.puzzle.guides.value[pick % game.puzzle.guides.value.size]
   :finished(good) = ring.status(ring_at(guide, face), listed_words) else panic("a guide is closed")
-  :ready(reading) = Draft { letters: good.word, turns }.verdict(game, face) else return game
-  game.with_word(face, reading) else panic("it fits")
+  way = Draft { letters: good.word, turns }.way_on(game, face) else return game
+  game.with_word(face, Reading { ..good, way }) else panic("it fits")
 }
 
 test "every hint is the plain model's, and comes back from the shelf" (

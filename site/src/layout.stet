@@ -2,7 +2,7 @@
 import ./ball { Letters, ring_at }
 import ./draft { distinct_ways }
 import ./game { Game, Written }
-import ./hint { clashes, laid_as_in }
+import ./hint { clashes, is_turned, laid_as_in }
 import ./lexicon { Lexicon }
 import ./ring { Reading }
 import ./room { Piece, words_around }
@@ -38,6 +38,11 @@ fn turned_to(letters: Letters, game: Game, face: Face, reading: Reading) -> Game
 
   written[face] = reading
   game.with_words(written)
+}
+
+// The faces whose words are turned by writing on this one.
+pub fn turned_faces(game: Game, face: Face, layout: Game) -> List<Face> {
+  faces.filter(other => other != face and is_turned(other, game.written, layout.written))
 }
 
 type Search { before: Written, lexicon: Lexicon }

@@ -1,4 +1,4 @@
-import ./helpers { shown }
+import ./helpers { after_enter, shown, tricky_game }
 import ./plain_layouts { Position, around, as_text, plain_layouts, turns_of, words_to_try }
 import ./puzzle { Puzzle, PuzzleId }
 import ./ring { Ring, count_fitting }
@@ -44,19 +44,13 @@ test "each way is offered once, with its best layout, in the plain model's order
   for typed in words_to_try(game, face, pick) { expect_plain_ranking(game, face, typed) }
 }
 
-fn after_enter(game: Game, face: Face, text: Str) -> Game {
-  layouts_for(game, face, word(text)).first() else panic("{text} has a layout")
-}
-
-fn tricky(number: Int) -> Game { Game(Puzzle(PuzzleId { level: :tricky, number })) }
-
 fn impossible_faces(game: Game) -> List<Face> {
   faces.filter(face => game.status(face) is :impossible)
 }
 
 test "the best of thousands of layouts is found" {
   set_time_limit(120s)
-  var game = tricky(6)
+  var game = tricky_game(6)
   for face in [0, 2, 5, 6, 8] { game = after_enter(game, face, "GEESE") }
   expect plain_layouts(game, 10, "GEESE").size == 4384
   expect_plain_ranking(game, 10, "GEESE")
@@ -66,7 +60,7 @@ test "the best of thousands of layouts is found" {
 // LEVEL's letters lie the same from two of its ways.
 test "a word whose letters stay keeps its direction" {
   backward = Reading { word: word("level"), way: ring.Way { start: 4, is_reversed: true } }
-  game = tricky(1).with_word(3, backward) else panic("the face is blank")
+  game = tricky_game(1).with_word(3, backward) else panic("the face is blank")
   expect after_enter(game, 1, "camel").written[3] == backward
 }
 

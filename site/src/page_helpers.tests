@@ -27,14 +27,21 @@ pub fn text_of(tab: BrowserTab, selector: Str) -> Text { tab.texts(css(selector)
 
 fn row_of(face: Face) -> Text { css("li:nth-child({face + 1}) button") }
 
+pub fn pick(tab: BrowserTab, face: Face) { tab.press_in(row_of(face), "enter") }
+
 pub fn write_on(tab: BrowserTab, face: Face, word: Str) {
-  tab.press_in(row_of(face), "enter")
+  pick(tab, face)
   write(tab, word)
 }
 
 pub fn hint_on(tab: BrowserTab, face: Face) {
-  tab.press_in(row_of(face), "enter")
+  pick(tab, face)
   tab.click("Hint")
+}
+
+// Each toast's text, without its Dismiss button, in alphabetical order.
+pub fn messages(tab: BrowserTab) -> List<Text> {
+  tab.texts(css("[data-kind]")).map(text => text.replace(" ×", "")).sorted()
 }
 
 // The face's letters as the list gives them, with a dot for a blank.

@@ -75,6 +75,42 @@ test "both views of a bowl follow a word as it's typed and cleared, and a hint" 
   expect onlooker.read(8) == ("COR.L", "COR.L")
 }
 
+// Writes the word on face 1 of a Tricky ball. The reload leaves face 2 selected.
+fn Onlooker.after_writing(number: Int, word: Str) -> Onlooker {
+  tab = open_large()
+  alphabet = learn_alphabet(tab)
+  tab.visit("/?level=tricky&ball={number}")
+  write(tab, word)
+  tab.reload()
+  Onlooker { tab, alphabet, folds: net.flat, camera: camera_showing(1, net.flat, seated) }
+}
+
+fn Onlooker.sees(self, first: Str, second: Str) -> Bool {
+  @read(0) == (first, first) and @read(1) == (second, second)
+}
+
+test "both views preview the words that would turn, until the field is cleared" {
+  set_time_limit(240s)
+  onlooker = Onlooker.after_writing(2, "canal")
+  onlooker.tab.type("Word", "coas")
+  expect onlooker.read(0) == ("CANAL", "CANAL")
+  onlooker.tab.type("Word", "coast")
+  expect onlooker.sees("ANACL", "ASTCO")
+  onlooker.tab.press("escape")
+  expect onlooker.read(0) == ("CANAL", "CANAL")
+}
+
+test "both views follow Turn through a word's layouts, and back to the first" {
+  set_time_limit(240s)
+  onlooker = Onlooker.after_writing(69, "drive")
+  onlooker.tab.type("Word", "pupil")
+  expect onlooker.sees("IVEDR", "IPUPL")
+  onlooker.tab.click("Turn")
+  expect onlooker.sees("IRDEV", "ILPUP")
+  onlooker.tab.click("Turn")
+  expect onlooker.sees("IVEDR", "IPUPL")
+}
+
 test "both views have a face's letters in the middle of its fold" {
   set_time_limit(240s)
   tab = open_large()

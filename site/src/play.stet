@@ -3,16 +3,16 @@ import router
 import storage
 import extra/undo
 import widgets/toasts
-import ./advice { about_turned }
+import ./advice { about_making_room, about_turned }
 import ./blame { blocked_by }
 import ./board { Board }
 import ./draft { Draft, turned_word }
 import ./game { Game, Written }
 import ./hint { has_hint, is_turned, with_hint }
 import ./puzzle { Puzzle, PuzzleId }
-import ./ring { Reading }
 import ./shape { Face, faces }
 import ./shelf { Shelf }
+import ./verdict { verdict_on }
 import ./words { spell }
 
 live shelf = storage.slot("shelf", Shelf {}, on.outside_change: follow_other_tab())
@@ -24,26 +24,40 @@ pub var draft = Draft {}
 // The camera watches this, so that it turns back to a face that's picked for a second time.
 pub var selection_count = 0
 
-// Only the words are kept, since a hint that has been seen can't be taken back.
-var history = undo.History<Written>.new()
+// The face that a move was made on, and the words before it. The hints aren't kept, since one that
+// has been seen can't be taken back.
+data Move { face: Face, before: Written }
+
+var history = undo.History<Move>.new()
 
 pub live board = Board(@game)
 pub live is_closed = @board.is_closed()
 pub live is_drafting = not @draft.letters.is_empty() and not @is_closed
 
-pub live pictured_board = if @is_drafting {
+// The verdict takes a search, so it follows just the letters, and Turn doesn't repeat it.
+live typed_letters = @draft.letters
+pub live verdict = verdict_on(@typed_letters, @game, @selected)
+
+// Both views show this, and Enter writes it.
+live layout = @verdict.layout_after(@draft.turns)
+
+pub live pictured_board = if @layout is some(layout) {
+  Board.with_layout(@game, @selected, layout)
+} else if @is_drafting {
   Board.with_draft(@game, @selected, @draft)
 } else {
   @board
 }
 
-pub live can_write = @draft.verdict(@game, @selected) is :ready(_)
+pub live can_write = @layout is not none
 pub live can_erase = @is_drafting or @game.written[@selected] is not none
 
 pub live can_undo = @history.can_undo()
 pub live can_hint = has_hint(@game, @selected)
 
-pub live can_turn = if @is_drafting {
+pub live can_turn = if @verdict is :ready(layouts) {
+  layouts.size > 1
+} else if @is_drafting {
   @draft.ways_on(@game, @selected).size > 1
 } else {
   turned_word(@game, @selected) is not none
@@ -97,17 +111,19 @@ pub fn set_draft(text: Str) {
 
 // Moves on to the next face, unless the word has left a neighbor with no word to take.
 pub fn write_draft() {
-  :ready(reading) = @draft.verdict(@game, @selected) else return
-  if not write(reading) { return }
+  next = copy @layout else return
+  message = about_making_room(@game, @selected, next)
+  if not make_move(next) { return }
+  if message is some(text) { toasts.show(text) }
   if not blocked_by(@game, @selected).is_empty() { return }
-  if @board.next_unfinished(@selected) is some(next) { select(next) }
+  if @board.next_unfinished(@selected) is some(face) { select(face) }
 }
 
 pub fn turn() {
   if @is_drafting {
     @draft.turns += 1
   } else if turned_word(@game, @selected) is some(reading) {
-    write(reading)
+    make_move(@game.with_word(@selected, reading) else panic("the word was found to fit"))
   }
 }
 
@@ -116,11 +132,9 @@ pub fn erase() {
 }
 
 pub fn take_back() {
-  var written = copy @game.written
-  if not @history.undo(edit written) { return }
-  changed = faces.first_where(face => written[face] != @game.written[face])
-    else panic("only a move that changes a word is recorded")
-  if change_to(@game.with_words(written)) { select(changed) }
+  var move = Move { face: @selected, before: @game.written }
+  if not @history.undo(edit move) { return }
+  if change_to(@game.with_words(move.before)) { select(move.face) }
 }
 
 // The words from before a hint may clash with it, so Undo doesn't go back past one.
@@ -142,14 +156,10 @@ pub fn take_hint() {
   }
 }
 
-fn write(reading: Reading) -> ignorable Bool {
-  make_move(@game.with_word(@selected, reading) else panic("the word was found to fit"))
-}
-
 fn make_move(take next: Game) -> ignorable Bool {
   before = copy @game.written
   if not change_to(next) { return false }
-  if @game.written != before { @history.record(before) }
+  if @game.written != before { @history.record(Move { face: @selected, before }) }
   true
 }
 

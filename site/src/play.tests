@@ -1,13 +1,8 @@
 // Hints, as a player sees them. Faces count from 0 here, and from 1 on the page.
-import test_tabs { BrowserTab, css, open_blank_tab, open_tab }
-import ./page_helpers { hint_on, letters_on, text_of, write_on }
+import test_tabs { css, open_blank_tab, open_tab }
+import ./page_helpers { hint_on, letters_on, messages, text_of, write_on }
 
 with test_tabs
-
-// Each toast's text, without its Dismiss button, in alphabetical order.
-fn messages(tab: BrowserTab) -> List<Text> {
-  tab.texts(css("[data-kind]")).map(text => text.replace(" ×", "")).sorted()
-}
 
 test "a hint turns a clue's answer that lies the wrong way round" {
   tab = open_tab("/?level=tricky&ball=2")
