@@ -145,4 +145,7 @@ canvas {
   .flat-view { height: min(80vw, 28rem) }
   .desk { padding: 0.7rem }
   .caption { font-size: 0.85rem }
+
+  /* The field is at the bottom of a phone's first screen, so messages go at the top. */
+  .toasts { --toasts-inset: 0.6rem 1rem auto auto }
 }

@@ -65,16 +65,21 @@ pub fn about_draft(game: Game, draft: Draft, face: Face, verdict: Verdict) -> Ad
 // Returns none if writing on the face turned no other word.
 pub fn about_making_room(game: Game, face: Face, layout: Game) -> Text? {
   turned = name_turned(game, face, layout)
-  if turned.is_empty() { none } else { "{were(turned, "turned")} to make room." }
+  if turned.is_empty() { return none }
+  "{in_a_row(turned, "and")} {was_or_were(turned.size)} turned to make room."
 }
 
 pub fn about_turned(turned: [Word]) -> Text {
-  "{were(turned.map(word => spell(word)), "turned")} to fit the hint."
+  names = in_a_row(turned.map(word => spell(word)), "and")
+  "{names} {was_or_were(turned.size)} turned to fit the hint."
 }
 
-fn were(names: [Text], done: Str) -> Text {
-  "{in_a_row(names, "and")} {if names.size == 1 { "was" } else { "were" }} {done}"
+pub fn about_erased(erased: [Word]) -> Text {
+  names = in_a_row(erased.map(word => spell(word)), "and")
+  "{names} clashed with the hint, and {was_or_were(erased.size)} erased."
 }
+
+fn was_or_were(count: Int) -> Str { if count == 1 { "was" } else { "were" } }
 
 // A word that's on several faces is told apart by its face.
 fn name_turned(game: Game, face: Face, layout: Game) -> List<Text> {

@@ -3,7 +3,7 @@ import router
 import storage
 import extra/undo
 import widgets/toasts
-import ./advice { about_making_room, about_turned }
+import ./advice { about_erased, about_making_room, about_turned }
 import ./blame { blocked_by }
 import ./board { Board }
 import ./draft { Draft, turned_word }
@@ -13,7 +13,6 @@ import ./puzzle { Puzzle, PuzzleId }
 import ./shape { Face, faces }
 import ./shelf { Shelf }
 import ./verdict { verdict_on }
-import ./words { spell }
 
 live shelf = storage.slot("shelf", Shelf {}, on.outside_change: follow_other_tab())
 
@@ -148,12 +147,8 @@ pub fn take_hint() {
     toasts.show(about_turned(turned.filter_map(face => before[face]?.word)))
   }
 
-  // These are warnings, since a fourth plain toast would push out the first.
-  for face in faces {
-    if before[face] is some(reading) and @game.written[face] is none {
-      toasts.show("{spell(reading.word)} clashed with the hint, and was erased.", kind: :warning)
-    }
-  }
+  erased = faces.filter(face => @game.written[face] is none).filter_map(face => before[face]?.word)
+  if not erased.is_empty() { toasts.show(about_erased(erased), kind: :warning) }
 }
 
 fn make_move(take next: Game) -> ignorable Bool {

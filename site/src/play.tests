@@ -34,21 +34,25 @@ test "a turned word turns the next, and they share a message" {
   expect messages(tab) == ["CAMEL and HOTEL were turned to fit the hint."]
 }
 
-test "no message is lost when one hint changes five words" {
+test "a hint's erased words share a message, and no message covers the field on a phone" {
   set_time_limit(120s)
+  (width, height) = each((320, 640), (390, 760))
   tab = open_tab("/?level=tricky&ball=1")
+  tab.resize(width, height)
   for (face, word) in [(1, "camel"), (2, "ceded"), (5, "therm"), (6, "beret"), (7, "bezel")] {
     write_on(tab, face, word)
   }
 
   hint_on(tab, 1)
   expect messages(tab) == [
-    "BERET clashed with the hint, and was erased.",
-    "BEZEL clashed with the hint, and was erased.",
     "CAMEL was turned to fit the hint.",
-    "CEDED clashed with the hint, and was erased.",
-    "THERM clashed with the hint, and was erased.",
+    "CEDED, THERM, BERET and BEZEL clashed with the hint, and were erased.",
   ]
+
+  tab.scroll_by(css("html"), 0, -2000)
+  for kind in ["info", "warning"] {
+    expect not tab.bounding_box(css("[data-kind={kind}]")).overlaps(tab.bounding_box("Word"))
+  }
 }
 
 test "a hint keeps a word that the ball can be closed with, though the hidden ball lacks it" {
