@@ -79,7 +79,9 @@ pub fn about_erased(erased: [Word]) -> Text {
   "{names} clashed with the hint, and {was_or_were(erased.size)} erased."
 }
 
-fn was_or_were(count: Int) -> Str { if count == 1 { "was" } else { "were" } }
+fn was_or_were(count: Int) -> Str {
+  if count == 1 { "was" } else { "were" }
+}
 
 // A word that's on several faces is told apart by its face.
 fn name_turned(game: Game, face: Face, layout: Game) -> List<Text> {

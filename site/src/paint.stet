@@ -23,6 +23,7 @@ pub fn paint_scene(pen: CanvasRenderingContext2D, scene: Scene, board: Board, se
   for panel in scene.panels {
     paint_panel(pen, panel, board.statuses[panel.face], panel.face == selected)
     if board.statuses[panel.face] is :finished(reading) { paint_arrow(pen, panel, reading.way) }
+    paint_number(pen, panel, board.statuses[panel.face], panel.face == selected)
     for bead in panel.beads {
       paint_bead(pen, bead, board, selected is some(face) and edges_of(face).has(bead.edge))
     }
@@ -74,7 +75,7 @@ fn paint_panel(pen: CanvasRenderingContext2D, panel: Panel, status: Status, is_s
   unit = panel.beads[0].radius
   pen.begin_path()
   trace_polygon(pen, panel.corners)
-  pen.fill_style = panel_color(panel, status, is_selected)
+  pen.fill_style = panel_color(panel.face, status, is_selected, panel.light)
   pen.fill()
   stroke(pen, ink, unit * 0.09)
   if is_selected {
@@ -82,26 +83,31 @@ fn paint_panel(pen: CanvasRenderingContext2D, panel: Panel, status: Status, is_s
     trace_polygon(pen, panel.corners.map(corner => corner.mix(panel.center, 0.05)))
     stroke(pen, highlight, unit * 0.24)
   }
+}
 
-  // The number stays upright, so it has to fade before a slanting face gets too narrow for it.
-  pen.global_alpha = ((panel.facing - 0.25) * 6.0).clamp(0.0, 1.0)
+// The number stays upright, so it only fades once its face is too nearly edge on to hold it. Its
+// halo has the face's brightest color, which sets it off from the shade and from the arrow.
+fn paint_number(pen: CanvasRenderingContext2D, panel: Panel, status: Status, is_selected: Bool) {
+  (unit, number) = (panel.beads[0].radius, number_of(panel.face))
+  halo = panel_color(panel.face, status, is_selected, 1.0)
+  pen.global_alpha = ((panel.facing - 0.15) * 20.0).clamp(0.0, 1.0)
   if status is :impossible {
-    paint_text(pen, "{number_of(panel.face)}!", panel.center, unit * 1.2, "white")
+    paint_text(pen, "{number}!", panel.center, unit * 1.2, "white", halo: halo)
   } else {
-    paint_text(pen, "{number_of(panel.face)}", panel.center, max(unit * 0.8, 10.0), "{ink}c0")
+    paint_text(pen, "{number}", panel.center, max(unit * 0.8, 10.0), ink, halo: halo)
   }
 
   pen.global_alpha = 1
 }
 
-fn panel_color(panel: Panel, status: Status, is_selected: Bool) -> Text {
+fn panel_color(face: Face, status: Status, is_selected: Bool, light: F64) -> Text {
   (hue, saturation, lightness) = match status {
     :open => if is_selected { (43, 100, 80.0) } else { (42, 26, 89.0) }
-    :finished(_) => (finished_hues[panel.face], 46, 72.0)
+    :finished(_) => (finished_hues[face], 46, 72.0)
     :impossible => (4, 72, 56.0)
   }
 
-  "hsl({hue} {saturation}% {lightness * (0.74 + 0.26 * panel.light)}%)"
+  "hsl({hue} {saturation}% {lightness * (0.74 + 0.26 * light)}%)"
 }
 
 // The arrow lies in the face, and runs from a dot at the word's first letter to its last.
@@ -159,10 +165,24 @@ fn paint_bead(pen: CanvasRenderingContext2D, bead: Bead, board: Board, is_select
 
 // Capitals and digits are about 0.72 of a font's size tall, which centers them better than the
 // canvas's own middle baseline does.
-fn paint_text(pen: CanvasRenderingContext2D, text: Str, center: Pixel, size: F64, color: Str) {
+fn paint_text(
+  pen: CanvasRenderingContext2D,
+  text: Str,
+  center: Pixel,
+  size: F64,
+  color: Str,
+  halo: Str? = none,
+) {
+  baseline = center.y + size * 0.36
   pen.font = "700 {size.to_fixed(1)}px {typeface}"
+  if halo is some(around) {
+    pen.stroke_style = around
+    pen.line_width = size * 0.22
+    pen.stroke_text(text, center.x, baseline)
+  }
+
   pen.fill_style = color
-  pen.fill_text(text, center.x, center.y + size * 0.36)
+  pen.fill_text(text, center.x, baseline)
 }
 
 fn trace_polygon(pen: CanvasRenderingContext2D, corners: [Pixel]) {

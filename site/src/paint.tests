@@ -2,7 +2,9 @@
 import test_tabs { BrowserTab, TestColor, wait }
 import ./camera { seated }
 import ./net { folds_for }
-import ./page_helpers { Drawing, drawing_of, flat_view, open_large, write }
+import ./page_helpers { Drawing, answers, drawing_of, flat_view, open_large, pick, write }
+import ./scene { camera_showing }
+import ./shape { faces }
 
 with test_tabs
 
@@ -93,6 +95,31 @@ test "the arrow has a dot at the word's first letter, and a gap after its last" 
   drawing = flat_view(tab)
   expect is_inked(drawing, 0, F64(start), 0.27) and is_inked(drawing, 0, F64(start), 0.2)
   expect sides.filter(side => not is_inked(drawing, 0, F64(side) + 0.5, 0.235)) == [gap]
+}
+
+// Writes Gentle 1's first seven answers and picks the face, following the camera as it goes.
+fn bowl_showing(face: Face) -> Drawing {
+  tab = open_large()
+  var camera = camera_showing(0, net.flat, seated)
+  for at in 1..=7 {
+    write(tab, answers[at - 1])
+    camera = camera_showing(at, folds_for(faces[..at]), camera)
+  }
+
+  pick(tab, face)
+  wait(100ms)
+  folds = folds_for(faces[..7])
+  drawing_of(tab, "folding", folds, camera_showing(face, folds, camera))
+}
+
+test "the numbers of steeply tilted faces are in full ink" {
+  set_time_limit(120s)
+  drawing = bowl_showing(2)
+  for face in [5, 10, 11] {
+    panel = drawing.scene.panel_of(face)
+    across_number = List.filled_by(21, step => panel.center + vec2(F64(step - 10), 0.0))
+    expect panel.facing < 0.35 and across_number.count(pixel => drawing.color_at(pixel).g < 45) >= 2
+  }
 }
 
 fn is_amber(color: TestColor) -> Bool { color.a > 100 and color.r > 200 and color.b < 110 }
