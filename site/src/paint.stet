@@ -6,7 +6,8 @@ import ./board { Board, Origin }
 import ./net
 import ./ring { Status, Way }
 import ./scene { Bead, Panel, Pixel, Scene }
-import ./shape { Face, across, edges_of, number_of, sides }
+import ./shape { Face, edges_of, number_of }
+import ./thread { Thread, dot_radius }
 import ./words { spell }
 
 const ink = "#182236"
@@ -47,28 +48,23 @@ pub fn paint_shadow(pen: CanvasRenderingContext2D, scene: Scene, height: F64, op
   pen.fill()
 }
 
-// Joins each of the face's beads to its twin on the face that will meet it.
-pub fn paint_threads(pen: CanvasRenderingContext2D, scene: Scene, face: Face) {
-  panel = scene.panel_of(face)
-  pen.save()
-  pen.stroke_style = highlight
-  pen.line_width = 2
-  pen.line_cap = :round
-  pen.set_line_dash([1.0, 5.0])
-  for side in sides {
-    (other_face, other_side) = across(face, side)
-    other = scene.panel_of(other_face)
-    (from, to) = (panel.beads[side].center, other.beads[other_side].center)
-    bulge = (to - from).length() * 0.3
-    leaving = from + (from - panel.center).normalize_or_zero() * bulge
-    arriving = to + (to - other.center).normalize_or_zero() * bulge
-    pen.begin_path()
-    pen.move_to(from.x, from.y)
-    pen.bezier_curve_to(leaving.x, leaving.y, arriving.x, arriving.y, to.x, to.y)
-    pen.stroke()
+// Each dot has a dark rim, so that it shows on a pale face as well as on the table.
+pub fn paint_threads(pen: CanvasRenderingContext2D, threads: [Thread]) {
+  for thread in threads {
+    paint_dots(pen, thread.dots, dot_radius, ink)
+    paint_dots(pen, thread.dots, dot_radius * 0.55, highlight)
+  }
+}
+
+fn paint_dots(pen: CanvasRenderingContext2D, dots: [Pixel], radius: F64, color: Str) {
+  pen.begin_path()
+  for dot in dots {
+    pen.move_to(dot.x + radius, dot.y)
+    pen.arc(dot.x, dot.y, radius, 0, tau)
   }
 
-  pen.restore()
+  pen.fill_style = color
+  pen.fill()
 }
 
 fn paint_panel(pen: CanvasRenderingContext2D, panel: Panel, status: Status, is_selected: Bool) {

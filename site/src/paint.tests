@@ -4,7 +4,7 @@ import ./camera { seated }
 import ./net { folds_for }
 import ./page_helpers { Drawing, answers, drawing_of, flat_view, open_large, pick, write }
 import ./scene { camera_showing }
-import ./shape { faces }
+import ./shape { faces, sides }
 
 with test_tabs
 
@@ -146,4 +146,19 @@ test "a thread joins a letter to its distant twin" {
   expect not stretch.any(pixel => is_amber(drawing.color_at(pixel)))
   drawing.click(9)
   expect stretch.any(pixel => is_amber(drawing.color_at(pixel)))
+}
+
+// Whether the dots of each of the face's threads are painted, over faces as well as the table.
+fn shows_threads(drawing: Drawing, face: Face) -> Bool {
+  box = drawing.tab.bounding_box(drawing.target)
+  threads = thread.threads_of(face, drawing.scene, vec2(box.width, box.height))
+  dots = threads.flat_map(it => it.dots).chunks(6).map(some_dots => some_dots[0])
+  dots.any(dot => drawing.scene.face_at(dot) is not none)
+    and dots.all(dot => is_amber(drawing.color_at(dot)))
+}
+
+test "the lid's threads lie over the faces that they cross, on the flat net and on a bowl" {
+  set_time_limit(120s)
+  bowl = bowl_showing(net.lid)
+  expect shows_threads(flat_view(bowl.tab), net.lid) and shows_threads(bowl, net.lid)
 }

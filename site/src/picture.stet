@@ -7,10 +7,15 @@ import ./paint
 import ./play
 import ./scene { Scene }
 import ./shape { Face }
+import ./thread { threads_of }
 
 pub view Picture(folds: Folds, camera: Camera, selected: Face?, ...canvas) {
   var surface: HTMLCanvasElement? = none
   var size = vec2(0.0, 0.0)
+
+  // These don't depend on the letters, so typing doesn't work them out again.
+  live scene = Scene(folds, camera, @size)
+  live threads = selected.map(face => threads_of(face, @scene, @size)) else []
 
   fn follow_size(canvas: HTMLCanvasElement) {
     @surface = canvas
@@ -25,10 +30,9 @@ pub view Picture(folds: Folds, camera: Camera, selected: Face?, ...canvas) {
 
     canvas = @surface else return
     pen = blank_pen(canvas, @size.x, @size.y) else return
-    scene = Scene(folds, camera, @size)
-    paint.paint_shadow(pen, scene, @size.y, (camera.tilt * 0.6).clamp(0.0, 0.35))
-    if folds == net.flat and selected is some(face) { paint.paint_threads(pen, scene, face) }
-    paint.paint_scene(pen, scene, play.pictured_board, selected)
+    paint.paint_shadow(pen, @scene, @size.y, (camera.tilt * 0.6).clamp(0.0, 0.35))
+    paint.paint_scene(pen, @scene, play.pictured_board, selected)
+    paint.paint_threads(pen, @threads)
   }
 
   <canvas role="img" on.mount={follow_size(element)} ...></canvas>

@@ -177,7 +177,7 @@ fn distance_to_segment(pixel: Pixel, from: Pixel, to: Pixel) -> F64 {
 }
 
 // This takes a tilted bead to be a pill of the same length and width, which is slightly larger.
-fn Bead.comes_within(self, reach: F64, pixel: Pixel) -> Bool {
+pub fn Bead.comes_within(self, reach: F64, pixel: Pixel) -> Bool {
   spine = vec2(-@lean.sin(), @lean.cos()) * (@radius * (1.0 - @squash))
   distance_to_segment(pixel, @center - spine, @center + spine) < reach + @radius * @squash
 }
@@ -189,17 +189,21 @@ fn Panel.comes_within(self, reach: F64, pixel: Pixel) -> Bool {
     )
 }
 
-fn Bead.is_merged_with(self, other: Bead) -> Bool {
+pub fn Bead.is_merged_with(self, other: Bead) -> Bool {
   other.edge == @edge and (other.center - @center).length() < @radius * 0.01
 }
 
 // How far a letter reaches from its bead's center, in radii.
-const letter_reach = 0.75
+pub const letter_reach = 0.75
 
-// Whether anything is painted over any part of the bead's letter. A merged bead is painted with
-// each of its faces, and it's the later time that counts.
-fn Scene.hides(self, bead: Bead) -> Bool {
-  reach = bead.radius * letter_reach
+// Whether anything is painted over any part of the bead's letter.
+fn Scene.hides(self, bead: Bead) -> Bool { @paints_over(bead, bead.radius * letter_reach) }
+
+// Whether the middle of the bead is in sight.
+pub fn Scene.shows(self, bead: Bead) -> Bool { not @paints_over(bead, 0.0) }
+
+// A merged bead is painted with each of its faces, and it's the later time that counts.
+fn Scene.paints_over(self, bead: Bead, reach: F64) -> Bool {
   for panel in reverse @panels {
     for other in reverse panel.beads {
       if other.is_merged_with(bead) { return false }
