@@ -29,6 +29,11 @@ view Rules() {
       "the word finds its place, and Turn tries any other place that it fits."
     </li>
     <li>
+      <b>"Written words turn to make room,"</b>
+      " so a word only clashes if no turning would let it in. You see which would turn before you "
+      "press Enter, and one Undo takes it all back."
+    </li>
+    <li>
       <b>"Each letter belongs to two faces,"</b>
       " which may lie far apart for now. Dotted threads lead to the edges that yours will meet. "
       "When the faces on both sides of a hinge are finished, it folds up."
@@ -45,7 +50,8 @@ view Rules() {
     </li>
     <li>
       <b>"A red face is impossible."</b>
-      " No listed word fits it, so at least one of its neighbors has to change."
+      " No listed word fits its letters as they lie, so a neighbor has to turn or change. Try its "
+      "word anyway, since the others may turn to make room."
     </li>
   </ul>
 }
