@@ -87,6 +87,12 @@ pub fn Board.with_layout(game: Game, face: Face, layout: Game) -> Board {
   }
 
   (rest, turned) = (game.without_word(face), layout.without_word(face))
+  prove every other: Face {
+    is_true_of(ring_at(layout.letters, other), turned.status(other))
+  } by {
+    more_letters_keep_a_status_true(turned, layout.letters, other)
+  }
+
   Board {
     letters: layout.letters,
     origins: List.filled_by(edge_count, edge => if edges_of(face).has(edge) {
@@ -99,6 +105,9 @@ pub fn Board.with_layout(game: Game, face: Face, layout: Game) -> Board {
 }
 
 fn lasting_flag(before: Game, after: Game, face: Face) -> Status {
+  claim result is :open
+    or (result == after.status(face) and is_same_flag(result, before.status(face)))
+
   status = after.status(face)
   if status is not :open and is_same_flag(status, before.status(face)) { status } else { :open }
 }

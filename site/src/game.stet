@@ -83,13 +83,20 @@ pub spec fn is_kept_if_playable(game: Game, face: Face, offered: Reading?) -> Bo
 
 pub fn Game.ring(self, face: Face) -> Ring { ring_at(@letters, face) }
 
+pub spec fn has_given(letters: Letters, game: Game) -> Bool {
+  is_part_of(game.hints, letters) and every edge in game.puzzle.starting_edges {
+    letters[edge] == game.puzzle.hidden.letters[edge]
+  }
+}
+
 // The starting letters and the hints.
 pub fn Game.given(self) -> Letters {
-  claim every edge: Edge {
-    result[edge]
-      == if @puzzle.starting_edges.has(edge) { @puzzle.hidden.letters[edge] } else { @hints[edge] }
+  claim has_given(result, self)
+  claim every letters: Letters {
+    if has_given(letters, self) { is_part_of(result, letters) }
   }
 
+  proof ball.a_closed_ball_has_no_blank(@puzzle.hidden.letters)
   @with_words(nothing_written).letters
 }
 

@@ -40,10 +40,28 @@ pub fn Lexicon.rules_out(edit self, around: Ring) -> Bool {
     none => none_fits(around, listed_words)
   }
 
+  prove every letter in letters {
+    every word: Word {
+      if could_read_as(around, word) { word.has(letter) }
+    }
+  } by {
+    a_word_that_fits_has_each_letter(around, letter)
+  }
+
+  prove answer == is_impossible(around)
   @answers[around] = answer
   answer
 }
 
 fn none_fits(around: Ring, words: [Word]) -> Bool {
+  claim result == every word in words { not could_read_as(around, word) }
+
   words.all(word => first_way(around, word) is none)
+}
+
+proof fn a_word_that_fits_has_each_letter(around: Ring, letter: Letter) {
+  require around.has(letter)
+  claim every word: Word {
+    if could_read_as(around, word) { word.has(letter) }
+  }
 }

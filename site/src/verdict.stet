@@ -2,7 +2,7 @@
 import ./draft { Typed }
 import ./game { Game }
 import ./layout { layouts_for }
-import ./room { Obstacle, has_layout, has_room, obstacle_to }
+import ./room { Obstacle, has_layout, has_room, is_to_blame, obstacle_to }
 import ./shape { Face, side_count }
 import ./words { as_word, listed_words }
 
@@ -23,6 +23,7 @@ pub fn verdict_on(typed: Typed, game: Game, face: Face) -> Verdict {
 
   claim (result is :unlisted) == (as_word(typed) is some(whole) and not listed_words.has(whole))
   claim (result is :too_short) == (typed.size < side_count and has_layout(game, face, typed))
+  claim if result is :clashes(obstacle) { is_to_blame(obstacle, game, face, typed) }
 
   word = as_word(typed)
   if word is some(whole) and not listed_words.has(whole) { return :unlisted }
