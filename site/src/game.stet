@@ -234,7 +234,7 @@ pub proof fn words_that_agree_are_kept(game: Game, written: Written, letters: Le
     }
   }
 
-  claim game.written == written
+  claim game.written == written and is_part_of(game.letters, letters)
 
   prove every face: Face {
     if game.written[face] is not none {

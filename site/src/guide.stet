@@ -84,7 +84,11 @@ proof fn no_guide_beats_one_with_every_letter(game: Game, closed: Letters, best:
   }
 }
 
-proof fn as_many_means_the_same(counted: [Face], narrow: fn(Face) -> Bool, wide: fn(Face) -> Bool) {
+pub proof fn as_many_means_the_same(
+  counted: [Face],
+  narrow: fn(Face) -> Bool,
+  wide: fn(Face) -> Bool,
+) {
   require every face in counted {
     if narrow(face) { wide(face) }
   }

@@ -18,6 +18,16 @@ pub spec fn is_impossible(around: Ring) -> Bool {
   every word in listed_words { not could_read_as(around, word) }
 }
 
+pub proof fn more_letters_keep_a_ring_impossible(fewer: Ring, more: Ring) {
+  require is_impossible(fewer)
+    and every side in 0..5 { fewer[side] is none or more[side] == fewer[side] }
+  claim is_impossible(more)
+
+  prove every word in listed_words {
+    if could_read_as(more, word) { could_read_as(fewer, word) }
+  }
+}
+
 spec fn are_all_with(letter: Letter, words: [Word]) -> Bool {
   every word: Word {
     words.has(word) == (listed_words.has(word) and word.has(letter))
