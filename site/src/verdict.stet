@@ -1,10 +1,13 @@
 // Whether typed letters can be written, and why not if they can't.
+import ./ball { Letters, ring_at }
 import ./draft { Typed }
 import ./game { Game }
-import ./layout { layouts_for }
-import ./room { Obstacle, has_layout, has_room, is_to_blame, obstacle_to }
-import ./shape { Face, side_count }
-import ./words { as_word, listed_words }
+import ./layout { cost, is_as_good, layouts_for }
+import ./lexicon { is_impossible }
+import ./ring { Reading, first_way }
+import ./room { Obstacle, has_layout, has_room, is_layout, is_on, is_to_blame, lies, obstacle_to }
+import ./shape { Face, faces, side_count }
+import ./words { Word, as_word, listed_words }
 
 pub type Verdict =
   | too_short
@@ -33,6 +36,76 @@ pub fn verdict_on(typed: Typed, game: Game, face: Face) -> Verdict {
 
 // The game that Enter would give, after so many presses of Turn.
 pub fn Verdict.layout_after(self, turns: Size) -> Game? {
+  claim if self is :ready(layouts) {
+    result == layouts[turns % layouts.size]
+  } else {
+    result is none
+  }
+
   :ready(layouts) = self else return none
   layouts[turns % layouts.size]
+}
+
+// No layout leaves fewer impossible faces than Enter's, or as few with fewer words turned.
+pub proof fn enter_takes_the_best(word: Word, game: Game, face: Face, other: Letters) {
+  require listed_words.has(word) and is_layout(other, game, face, word)
+  claim if verdict_on(word, game, face) returns verdict {
+    verdict.layout_after(0) is some(next)
+      and cost(next.letters, game, face) <= cost(other, game, face)
+  }
+
+  prove as_word(word) == word
+
+  layouts = layouts_for(game, face, word)
+  prove if verdict_on(word, game, face) returns verdict { verdict == :ready(layouts) }
+  if layouts.find_where(next => is_as_good(next, other, game, face)) is some(at) {
+    prove cost(layouts[0].letters, game, face) <= cost(layouts[at].letters, game, face)
+  }
+}
+
+// A word that fits the letters as they lie is never refused.
+pub proof fn a_word_that_fits_is_accepted(reading: Reading, game: Game, face: Face) {
+  require game.with_word(face, reading) is not none
+  claim if verdict_on(reading.word, game, face) returns verdict { verdict is :ready(_) }
+
+  if game.with_word(face, reading) is some(next) {
+    prove every other: Face {
+      if next.written[other] is some(own) { is_on(next.letters, other, own.word) }
+    } by {
+      if next.written[other] is some(own) { prove lies(next.letters, other, own.word, own.way) }
+    }
+
+    prove is_layout(next.letters, game, face, reading.word)
+    prove as_word(reading.word) == reading.word
+  }
+}
+
+// While only the clues' answers are written, another is never refused, and leaves no face red.
+pub proof fn a_clues_answer_is_accepted(game: Game, face: Face) {
+  require game.puzzle.id.level.has_clues
+  require every other: Face {
+    game.written[other] is none or game.written[other]?.word == game.puzzle.hidden.answers[other]
+  }
+
+  claim if verdict_on(game.puzzle.hidden.answers[face], game, face) returns verdict {
+    verdict.layout_after(0) is some(next)
+      and every other: Face { next.status(other) is not :impossible }
+  }
+
+  hidden = game.puzzle.hidden
+  prove every other: Face { is_on(hidden.letters, other, hidden.answers[other]) } by {
+    if first_way(ring_at(hidden.letters, other), hidden.answers[other]) is some(way) {
+      prove lies(hidden.letters, other, hidden.answers[other], way)
+    }
+  }
+
+  prove every other: Face { not is_impossible(ring_at(hidden.letters, other)) }
+  prove cost(hidden.letters, game, face).0 == 0
+  prove is_layout(hidden.letters, game, face, hidden.answers[face])
+  enter_takes_the_best(hidden.answers[face], game, face, hidden.letters)
+  if verdict_on(hidden.answers[face], game, face) returns verdict
+      and verdict.layout_after(0) is some(next) {
+    prove cost(next.letters, game, face).0 == 0
+    prove every other: Face { not is_impossible(next.ring(other)) } by { prove faces.has(other) }
+  }
 }
