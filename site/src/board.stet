@@ -4,7 +4,7 @@ import ./ball { Letters, ring_at }
 import ./draft { Draft }
 import ./game { Game }
 import ./ring { Ring, Status, Way, could_read_as, reads_as }
-import ./shape { Edge, Face, edge_count, edges_of, face_count, faces }
+import ./shape { Edge, Face, edge_count, edges_of, faces }
 import ./words { Letter, listed_words }
 
 // Where an edge's letter came from.

@@ -2,13 +2,13 @@
 import ./ball { Letters, is_part_of, ring_at }
 import ./draft { placed }
 import ./game { Game, a_word_settles_its_face, has_given, spells, words_that_agree_are_kept }
+import ./guide
 import ./hint { clashes, is_turned, laid_as_in }
 import ./lexicon { Lexicon, is_impossible }
 import ./ring { Reading, Way }
 import ./room { Piece, has_layout, is_layout, is_on, lies, more_letters_keep_a_piece, words_around }
 import ./shape { Face, Side, edges_of, face_count, faces }
 import ./words { Word, listed_words }
-import ./guide
 
 // The number of impossible faces, and then the number of turned words.
 type Cost = (Int, Int)
@@ -35,7 +35,7 @@ pub spec fn only_turns(game: Game, face: Face, word: Word, next: Game) -> Bool {
 }
 
 // For each of the word's ways that has a layout, gives the game with the best one. The best of all
-// comes first.
+// comes first, and the sort is stable, so ways that cost the same stay in their usual order.
 pub fn layouts_for(game: Game, face: Face, word: Word) -> List<Game> {
   proved require listed_words.has(word)
   claim result.is_empty() != has_layout(game, face, word)
@@ -120,7 +120,6 @@ fn best_with(reading: Reading, game: Game, face: Face, edit lexicon: Lexicon) ->
     if lies(letters, face, reading.word, reading.way) { next.ring(face) == ring_at(letters, face) }
   } by {
     a_word_settles_its_face(next.letters, letters, face, reading)
-    prove every side: Side { next.ring(face)[side] == ring_at(letters, face)[side] }
   }
 
   next
@@ -157,6 +156,7 @@ fn cheapest(
   var best: (Cost, Letters)? = none
   choices = piece.laid_among(letters)
   for at, more in choices {
+    // The best so far is a real layout, and none that begins with a tried choice is cheaper.
     invariant if best is some(found) { is_found(found, pieces, letters, limit, game, face) }
     invariant every tried in choices[..at] {
       costs_at_least(best?.0 else limit, pieces[1..], tried, game, face)
@@ -200,9 +200,7 @@ fn cost_of(letters: Letters, game: Game, face: Face, edit lexicon: Lexicon) -> C
   claim result == cost(letters, game, face)
 
   var impossible = 0
-  for at, other in faces {
-    invariant impossible == faces[..at].count(done => is_impossible(ring_at(letters, done)))
-
+  for other in faces {
     if lexicon.rules_out(ring_at(letters, other)) { impossible += 1 }
   }
 
@@ -243,8 +241,6 @@ fn turned_to(layout: Letters, game: Game, face: Face, reading: Reading) -> Game 
     invariant every done in 0..other {
       done == face or is_laid(layout, done, game.written[done], written[done])
     }
-
-    invariant every later in other..face_count { written[later] == game.written[later] }
 
     if other != face { written[other] = lying_in(layout, other, own) }
   }

@@ -1,7 +1,6 @@
 import ./helpers { after_enter, shown, tricky_game }
 import ./plain_layouts { Position, around, as_text, plain_layouts, turns_of, words_to_try }
 import ./puzzle { Puzzle, PuzzleId }
-import ./ring { Ring, count_fitting }
 import ./words { Letter, listed_words, spell, word }
 
 fn is_stuck(by_side: Str) -> Bool {

@@ -4,7 +4,7 @@ import ./ball { Letters, is_part_of, ring_at }
 import ./draft { Typed, distinct_ways, placed }
 import ./game { Game, differs_only_on, has_given }
 import ./ring { Way, fits }
-import ./shape { Edge, Face, Side, edges_of, faces, steps_between }
+import ./shape { Face, Side, edges_of, faces, steps_between }
 import ./words { Letter }
 
 // A layout has the starting letters, the hints, the typed letters and every other face's word.
@@ -66,7 +66,6 @@ pub fn Piece.ways_among(self, letters: Letters) -> List<Way> {
       }
     }
   } by {
-    prove fits(ring_at(letters, @face), @text, way)
     if found.first_where(like => placed(@text, like) == placed(@text, way)) is some(like) {
       like_ways_lie_alike(whole, @face, @text, way, like)
     }
@@ -95,10 +94,6 @@ pub fn Piece.laid(self, letters: Letters, way: Way) -> Letters {
   var more = letters
   for position, letter in @text {
     invariant lies(more, @face, @text[..position], way)
-    invariant every edge: Edge {
-      more[edge] == letters[edge]
-        or any done in 0..position { edge == edges_of(@face)[way.side_of(done)] }
-    }
 
     more[edges_of(@face)[way.side_of(position)]] = letter
   }
@@ -276,6 +271,7 @@ pub fn obstacle_to(game: Game, face: Face, typed: Typed) -> Obstacle {
 
   if not alone.is_empty() { return :any_of(alone) }
   for most in 0..faces.size {
+    // Every smaller set has been tried, so the first that works is one of the smallest.
     invariant takes_at_least(most, game, face, typed)
 
     together = left_out(game, face, typed, most) else continue

@@ -2,7 +2,7 @@
 import ./ball { Letters, ring_at }
 import ./draft { Typed }
 import ./game { Game }
-import ./layout { cost, is_as_good, layouts_for }
+import ./layout { cost, layouts_for }
 import ./lexicon { is_impossible }
 import ./ring { Reading, first_way }
 import ./room { Obstacle, has_layout, has_room, is_layout, is_on, is_to_blame, lies, obstacle_to }
@@ -53,14 +53,6 @@ pub proof fn enter_takes_the_best(word: Word, game: Game, face: Face, other: Let
     verdict.layout_after(0) is some(next)
       and cost(next.letters, game, face) <= cost(other, game, face)
   }
-
-  prove as_word(word) == word
-
-  layouts = layouts_for(game, face, word)
-  prove if verdict_on(word, game, face) returns verdict { verdict == :ready(layouts) }
-  if layouts.find_where(next => is_as_good(next, other, game, face)) is some(at) {
-    prove cost(layouts[0].letters, game, face) <= cost(layouts[at].letters, game, face)
-  }
 }
 
 // A word that fits the letters as they lie is never refused.
@@ -76,7 +68,6 @@ pub proof fn a_word_that_fits_is_accepted(reading: Reading, game: Game, face: Fa
     }
 
     prove is_layout(next.letters, game, face, reading.word)
-    prove as_word(reading.word) == reading.word
   }
 }
 
