@@ -20,6 +20,14 @@ fn plain_ranks(layouts: [Text], game: Game, face: Face, typed: Str) -> List<(Int
   })
 }
 
+// The other words' ways, nearest face first, which is what settles a tie.
+fn ways_by_nearness(layout: Str, game: Game, face: Face) -> List<Int> {
+  others = faces.filter(other => other != face).sorted_by(other => shape.steps_between(face, other))
+  others.filter_map(
+    other => turns_of(spell((try game.written[other]).word)).find(around(layout, other))
+  )
+}
+
 fn expect_plain_ranking(game: Game, face: Face, typed: Str) {
   all = plain_layouts(game, face, typed)
   ranks = plain_ranks(all, game, face, typed)
@@ -31,6 +39,14 @@ fn expect_plain_ranking(game: Game, face: Face, typed: Str) {
   offered = layouts_for(game, face, word(typed))
   expect offered.map(next => all.find(as_text(next.letters)).map(at => ranks[at]))
     == best_of_each_way.map(rank => some(rank))
+  for at, next in offered {
+    var tied = List<Text>()
+    for index, layout in all {
+      if ranks[index] == best_of_each_way[at] { tied.push(layout) }
+    }
+
+    expect as_text(next.letters) == tied.min_by(layout => ways_by_nearness(layout, game, face))
+  }
 }
 
 test "each way is offered once, with its best layout, in the plain model's order" (
