@@ -4,6 +4,7 @@ import ./camera { Camera, overhead }
 import ./net { Folds, flat }
 import ./scene { Pixel, Scene }
 import ./shape { Face, faces }
+import ./thread { dot_radius, threads_of }
 
 pub const answers = [
   "SPICE", "SCARF", "PROOF", "CRIME", "MAGIC", "NIECE", "TREAD", "ORDER", "CORAL", "AISLE", "REIGN",
@@ -51,12 +52,13 @@ pub fn letters_on(tab: BrowserTab, face: Face) -> Text {
 }
 
 // One of the page's canvases, with where things should be on it.
-pub data Drawing { tab: BrowserTab, target: Text, scene: Scene }
+pub data Drawing { tab: BrowserTab, target: Text, size: Pixel, scene: Scene }
 
 pub fn drawing_of(tab: BrowserTab, id: Str, folds: Folds, camera: Camera) -> Drawing {
   target = css("#{id}")
   box = tab.bounding_box(target)
-  Drawing { tab, target, scene: Scene(folds, camera, vec2(box.width, box.height)) }
+  size = vec2(box.width, box.height)
+  Drawing { tab, target, size, scene: Scene(folds, camera, size) }
 }
 
 pub fn flat_view(tab: BrowserTab) -> Drawing { drawing_of(tab, "flat", flat, overhead) }
@@ -74,10 +76,15 @@ pub fn Drawing.click(self, face: Face) {
 
 pub type Tint = paper | amber | red | colored | nothing
 
-// Looks near a corner, which is clear of the beads and the number.
+// Looks near a corner, which is clear of the beads and the number, and that no thread crosses.
 pub fn Drawing.tint(self, face: Face) -> Tint {
   panel = @scene.panel_of(face)
-  TestColor { r, g, b, a } = @color_at(panel.center.mix(panel.corners[0], 0.72))
+  dots = faces.flat_map(any_face => threads_of(any_face, @scene, @size)).flat_map(it => it.dots)
+  spot = panel.corners
+      .map(corner => panel.center.mix(corner, 0.72))
+      .first_where(pixel => dots.all(dot => (dot - pixel).length() > dot_radius + 2.0))
+    else panic("threads don't cross every corner")
+  TestColor { r, g, b, a } = @color_at(spot)
   if a < 255 { return :nothing }
   if not (r >= g >= b) { return :colored }
   if r - g > 80 { :red } else if r - b > 70 { :amber } else { :paper }

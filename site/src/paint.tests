@@ -150,8 +150,7 @@ test "a thread joins a letter to its distant twin" {
 
 // Whether the dots of each of the face's threads are painted, over faces as well as the table.
 fn shows_threads(drawing: Drawing, face: Face) -> Bool {
-  box = drawing.tab.bounding_box(drawing.target)
-  threads = thread.threads_of(face, drawing.scene, vec2(box.width, box.height))
+  threads = thread.threads_of(face, drawing.scene, drawing.size)
   dots = threads.flat_map(it => it.dots).chunks(6).map(some_dots => some_dots[0])
   dots.any(dot => drawing.scene.face_at(dot) is not none)
     and dots.all(dot => is_amber(drawing.color_at(dot)))
