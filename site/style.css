@@ -33,7 +33,7 @@ html, body { background: var(--night) }
   background: radial-gradient(ellipse 55% 60% at 33% 42%, #27406a, var(--night));
 }
 
-.page > header, .ball-picker, .ball-number {
+.page > header, .ball-picker, .ball-number, .progress-buttons {
   display: flex;
   align-items: center;
 }
@@ -114,6 +114,9 @@ canvas {
   height: 100%;
   cursor: pointer;
 }
+
+/* A message may hold a link that's far wider than it is. */
+.toasts { overflow-wrap: anywhere }
 
 /* A face's number. */
 .pentagon {

@@ -12,6 +12,9 @@ import ./help { HelpButton }
 import ./net { flat }
 import ./picture { Picture, face_under }
 import ./play
+import ./sharing { BrowserCopier, Copier }
+
+with Copier = BrowserCopier {}
 
 view Page() {
   <div

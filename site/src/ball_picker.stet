@@ -1,8 +1,9 @@
-// The controls that choose which ball to play.
+// The controls that choose which ball to play, and share it or start it over.
 import icons { Icon }
 import widgets/dialog
 import ./play
 import ./puzzle { BallNumber, Level, PuzzleId }
+import ./sharing { copy_link }
 
 pub view BallPicker() {
   live id = play.game.puzzle.id
@@ -27,15 +28,26 @@ pub view BallPicker() {
       <Icon name={icons.chevron_right}/>
     </StepButton>
   </div>
-  <button
-    class="ghost icon"
-    aria-label="Start over"
-    data-tip="Start over"
-    disabled={not play.game.is_begun()}
-    on.click={await ask_to_start_over()}
-  >
-    <Icon name={icons.trash_2}/>
-  </button>
+  <div class="progress-buttons">
+    <button
+      class="ghost icon"
+      aria-label="Share progress"
+      data-tip="Share progress"
+      disabled={not play.game.is_begun()}
+      on.click={await share_progress()}
+    >
+      <Icon name={icons.share_2}/>
+    </button>
+    <button
+      class="ghost icon"
+      aria-label="Start over"
+      data-tip="Start over"
+      disabled={not play.game.is_begun()}
+      on.click={await ask_to_start_over()}
+    >
+      <Icon name={icons.trash_2}/>
+    </button>
+  </div>
 }
 
 view StepButton(label: Str, to: PuzzleId?, children: view()) {
@@ -52,6 +64,10 @@ view StepButton(label: Str, to: PuzzleId?, children: view()) {
 
 fn describe(level: Level) -> Text {
   "{level.starting_letters} starting letters, and {if level.has_clues { "clues" } else { "no clues" }}"
+}
+
+fn share_progress() {
+  await copy_link(play.link_to_progress(), "A link to your progress has been copied.")
 }
 
 fn ask_to_start_over() {

@@ -1,10 +1,9 @@
 // What the player sees once the ball is closed.
-import browser
 import icons { Icon }
-import widgets/toasts
 import ./paint { finished_hues }
 import ./play
 import ./shape { face_count }
+import ./sharing { copy_link }
 import ./words { spell }
 
 pub view Finale() {
@@ -16,7 +15,7 @@ pub view Finale() {
       <p>"{summary()}."</p>
     </div>
     <div class="row">
-      <button on.click={await copy_link()}><Icon name={icons.link}/>"Challenge a friend"</button>
+      <button on.click={await challenge()}><Icon name={icons.link}/>"Challenge a friend"</button>
       if @id.stepped(1) is some(next) {
         <button class="primary" on.click={play.open(next)}>"Make another"</button>
       }
@@ -31,13 +30,12 @@ fn summary() -> Text {
   "{id.level.label} ball {id.number}, closed with {help}"
 }
 
-fn copy_link() {
-  link = "{window.location.origin}{window.location.pathname}{play.link_to(play.game.puzzle.id)}"
-  if await Clipboard.write("Twelve Words Make a Ball. {summary()}: {link}") {
-    toasts.show("A link to this ball has been copied.", kind: :success)
-  } else {
-    toasts.show("This browser wouldn't copy the link, which is {link}", kind: :error, duration: 0s)
-  }
+fn challenge() {
+  await copy_link(
+    play.link_to(play.game.puzzle.id),
+    "A link to this ball has been copied.",
+    preface: "Twelve Words Make a Ball. {summary()}: ",
+  )
 }
 
 // The ball's own thirty letters fly out from behind it as the lid shuts.

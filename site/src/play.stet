@@ -9,6 +9,7 @@ import ./board { Board }
 import ./draft { Draft, turned_word }
 import ./game { Game, Written }
 import ./hint { has_hint, is_turned, with_hint }
+import ./progress { progress_of }
 import ./puzzle { Puzzle, PuzzleId }
 import ./shape { Face, faces }
 import ./shelf { Shelf }
@@ -63,6 +64,11 @@ pub live can_turn = if @verdict is :ready(layouts) {
 }
 
 pub fn link_to(id: PuzzleId) -> Href { "?level={id.level.name}&ball={id.number}" }
+
+pub fn link_to_progress() -> Href {
+  id = @game.puzzle.id
+  "?level={id.level.name}&ball={id.number}&p={progress_of(@game)}"
+}
 
 fn linked_puzzle() -> PuzzleId? {
   PuzzleId.parse(try router.query("level"), try router.query("ball"))
