@@ -40,6 +40,12 @@ pub fn hint_on(tab: BrowserTab, face: Face) {
   tab.click("Hint")
 }
 
+// Returns the link that's copied, from its path on.
+pub fn share(tab: BrowserTab) -> Text {
+  tab.click("Share progress")
+  (tab.copied() else "").strip_prefix("https://page.test") else panic("just a link is copied")
+}
+
 // Each toast's text, without its Dismiss button, in alphabetical order.
 pub fn messages(tab: BrowserTab) -> List<Text> {
   tab.texts(css("[data-kind]")).map(text => text.replace(" ×", "")).sorted()

@@ -1,8 +1,10 @@
 // These read the canvases' pixels back.
-import test_tabs { BrowserTab, TestColor, wait }
+import test_tabs { BrowserTab, TestColor, open_tab, wait }
 import ./camera { seated }
 import ./net { folds_for }
-import ./page_helpers { Drawing, answers, drawing_of, flat_view, open_large, pick, write }
+import ./page_helpers {
+  Drawing, answers, drawing_of, flat_view, hint_on, open_large, pick, share, write, write_on,
+}
 import ./scene { camera_showing }
 import ./shape { faces, sides }
 
@@ -60,6 +62,25 @@ test "both views show where each letter came from, on both of its faces" {
   for drawing in both_views(tab, [0, 1]) {
     expect [0, 1, 2].map(face => kinds(drawing, face)) == ["wwssw", "wssrw", "ww.ss"]
   }
+}
+
+test "a hint that came in a link is purple" {
+  set_time_limit(120s)
+  tab = open_tab("/?level=tricky&ball=2", browser: "first")
+  second = open_large()
+  write_on(tab, 0, "canal")
+  write_on(tab, 1, "coast")
+  hint_on(tab, 2)
+  second.visit(share(tab))
+  wait(100ms)
+  expect kinds(flat_view(second), 2) == "wwrs."
+
+  tab.visit("/?level=clueless&ball=1")
+  write_on(tab, 1, "guile")
+  hint_on(tab, 6)
+  second.visit(share(tab))
+  wait(100ms)
+  expect kinds(flat_view(second), 6) == "wsssr"
 }
 
 // By side, STOIC is T, O, I, C, S, and each of those is on side 0 of a neighbor.

@@ -2,6 +2,7 @@
 import router
 import storage
 import extra/undo
+import widgets/dialog
 import widgets/toasts
 import ./advice { about_erased, about_making_room, about_turned }
 import ./blame { blocked_by }
@@ -9,7 +10,7 @@ import ./board { Board }
 import ./draft { Draft, turned_word }
 import ./game { Game, Written }
 import ./hint { has_hint, is_turned, with_hint }
-import ./progress { progress_of }
+import ./progress { game_from, progress_of }
 import ./puzzle { Puzzle, PuzzleId }
 import ./shape { Face, faces }
 import ./shelf { Shelf }
@@ -72,6 +73,30 @@ pub fn link_to_progress() -> Href {
 
 fn linked_puzzle() -> PuzzleId? {
   PuzzleId.parse(try router.query("level"), try router.query("ball"))
+}
+
+// The progress then leaves the address, so that a reload doesn't offer it again over later moves.
+task open_linked_progress {
+  text = router.query("p") else return
+  if game_from(text, @game.puzzle) is some(shared) {
+    if await may_replace_with(shared) and change_to(shared) { begin() }
+  } else {
+    toasts.show("The progress in this link couldn't be read.", kind: :warning)
+  }
+
+  router.replace(link_to(@game.puzzle.id))
+}
+
+// Opening a link never costs the player their own work, unless they agree to that.
+fn may_replace_with(shared: Game) -> Bool {
+  if not @game.is_begun() or @game == shared { return true }
+  await dialog.confirm(
+    "Replace your progress on this ball?",
+    detail: "The link has different words or hints. If you use them, yours will be erased.",
+    accept: "Use the link's",
+    decline: "Keep mine",
+    is_destructive: true,
+  )
 }
 
 fn first_unfinished(resumed: Game) -> Face {
