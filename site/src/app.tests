@@ -18,6 +18,7 @@ test "the rules open and close, and typing doesn't reach the game behind them" {
   expect tab.has_text(css("dialog"), "any of the 4,279 listed words")
   expect tab.has_text(css("dialog"), "from the closed ball that has the most of your words")
   expect tab.has_text(css("dialog"), "Written words turn to make room")
+  expect tab.has_text(css("dialog"), "Share progress copies a link")
   tab.press("s")
   tab.click("Play")
   expect tab.count(css("dialog")) == 0 and tab.value("Word") == ""

@@ -53,6 +53,11 @@ view Rules() {
       " No listed word fits its letters as they lie, so a neighbor has to turn or change. Try its "
       "word anyway, since the others may turn to make room."
     </li>
+    <li>
+      <b>"Share progress copies a link"</b>
+      " with this ball's words and hints, so that you can carry on elsewhere, or a friend can. If "
+      "there's other progress on the ball where it's opened, the page asks before replacing that."
+    </li>
   </ul>
 }
 
