@@ -4,12 +4,12 @@
 // checksum comes last. Zeros stand for what's missing, since mail and chat apps meddle with
 // punctuation. Letters are spelled out, so that a link outlasts additions to the word list.
 import crc
-import ./ball { Letters, no_letters }
-import ./game { Game, Written, nothing_written, replaying_gives_the_same_game }
+import ./ball { no_letters }
+import ./game { Game, nothing_written, replaying_gives_the_same_game }
 import ./puzzle { Puzzle }
 import ./ring { Reading, ways }
 import ./shape { Edge, Face, edge_count, face_count }
-import ./words { Letter, as_word }
+import ./words { Letter }
 
 const blank: Ascii = '0'
 const face_width = 6
@@ -74,6 +74,8 @@ pub fn game_from(text: Str, puzzle: Puzzle) -> Game? {
   }
 
   for edge in 0..edge_count { hints[edge] = Letter.of(text[hints_start + edge]) }
+
+  // If the text came from a game, these are that game's words and hints.
   prove every shared: Game {
     if spells_out(text, shared) { written == shared.written and hints == shared.hints }
   } by {
@@ -83,8 +85,6 @@ pub fn game_from(text: Str, puzzle: Puzzle) -> Game? {
         shared.written[face],
       )
     }
-
-    prove every edge: Edge { hints[edge] == shared.hints[edge] }
   }
 
   if puzzle.guides_with(hints).is_empty() { return none }
