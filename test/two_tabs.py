@@ -79,6 +79,18 @@ def a_link_asks_before_replacing_a_hint_taken_as_it_opened(browser, pause):
         expect_kept(tab, {1: "..O..", 12: "L...E"})
 
 
+def a_link_outlasts_a_click_as_its_tab_catches_up(browser):
+    tab = Tab(browser)
+    tab.call("Page.addScriptToEvaluateOnNewDocument", source="""
+        new MutationObserver((_, observer) => {
+            const button = document.querySelector('[aria-label="Next ball"]');
+            if (button) { observer.disconnect(); button.click() }
+        }).observe(document, { childList: true, subtree: true })""")
+    tab.visit(GENTLE_1)
+    settle(tab)
+    expect(browser.open("/?level=gentle&ball=1").letters_on(1), "S.IC.")
+
+
 SLOWEST_BALL = [
     a_word_outlasts_a_link_in_another_tab,
     a_word_outlasts_next_ball_in_another_tab,
@@ -87,4 +99,5 @@ SLOWEST_BALL = [
 ]
 
 if __name__ == "__main__":
-    run_cases((case, Tab.paused) for case in SLOWEST_BALL)
+    held = [(case, Tab.paused) for case in SLOWEST_BALL]
+    run_cases([*held, (a_link_outlasts_a_click_as_its_tab_catches_up,)])

@@ -1,6 +1,5 @@
 // The game that's being played, and what the player can do to it.
 import router
-import storage
 import extra/undo
 import widgets/dialog
 import widgets/toasts
@@ -12,13 +11,13 @@ import ./game { Game, Written }
 import ./hint { has_hint, is_turned, with_hint }
 import ./progress { game_from, progress_of }
 import ./puzzle { Puzzle, PuzzleId }
+import ./saving { shared_shelf }
 import ./shape { Face, faces }
-import ./shelf { Shelf }
 import ./verdict { verdict_on }
 
-live shelf = storage.slot("shelf", Shelf {}, on.outside_change: follow_other_tab())
+live shelf = shared_shelf(on.outside_change: follow_other_tab(), on.refuse: refuse_move())
 
-pub var game = @shelf.value.resume(Puzzle(linked_puzzle() else @shelf.value.last_played))
+pub var game = @shelf.resume(Puzzle(linked_puzzle() else @shelf.last_played))
 pub var selected = first_unfinished(@game)
 pub var draft = Draft {}
 
@@ -79,12 +78,22 @@ fn linked_puzzle() -> PuzzleId? {
 task open_linked_progress {
   text = router.query("p") else return
   if game_from(text, @game.puzzle) is some(shared) {
+    await catch_up_on(shared.puzzle.id)
     if await may_replace_with(shared) and change_to(shared) { begin() }
   } else {
     toasts.show("The progress in this link couldn't be read.", kind: :warning)
   }
 
   router.replace(link_to(@game.puzzle.id))
+}
+
+// Waits until the game is the latest that any tab has saved for this ball. It comes back to the
+// ball if a click has left it meanwhile.
+fn catch_up_on(id: PuzzleId) {
+  while @shelf.is_behind or @game.puzzle.id != id {
+    open(id)
+    await until not @shelf.is_behind
+  }
 }
 
 // Opening a link never costs the player their own work, unless they agree to that.
@@ -105,8 +114,7 @@ fn first_unfinished(resumed: Game) -> Face {
 
 pub fn open(id: PuzzleId) {
   if id == @game.puzzle.id { return }
-  puzzle = Puzzle(id)
-  @game = @shelf.change(it => it.open(puzzle))
+  @game = @shelf.open(id)
   begin()
   router.replace(link_to(id))
 }
@@ -122,7 +130,7 @@ fn begin() {
 }
 
 fn follow_other_tab() {
-  latest = @shelf.value.resume(@game.puzzle)
+  latest = @shelf.resume(@game.puzzle)
   if latest == @game { return }
   @history.clear()
   @game = latest
@@ -192,14 +200,13 @@ fn make_move(take next: Game) -> ignorable Bool {
 // A tab that has been frozen doesn't hear other tabs. If it has missed a change to this ball, it
 // catches up in place of making the move, and this returns false.
 fn change_to(take next: Game) -> Bool {
-  seen = copy @game
-  if not @shelf.change(it => it.save_move(seen, next)) {
-    follow_other_tab()
-    toasts.show("Another tab had changed this ball. It's up to date now, so try again.")
-    return false
-  }
-
+  if not @shelf.save_move(@game, next) { return false }
   @game = next
   @draft = Draft {}
   true
+}
+
+fn refuse_move() {
+  follow_other_tab()
+  toasts.show("Another tab had changed this ball. It's up to date now, so try again.")
 }

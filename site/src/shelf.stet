@@ -91,12 +91,46 @@ fn SavedGame.hints(self, puzzle: Puzzle) -> Letters {
 pub data Shelf { last_played: PuzzleId = PuzzleId {}, games: List<SavedGame> = [] }
 Shelf is Json
 
-// Returns the puzzle's game, and remembers it as the last one played.
-pub fn Shelf.open(edit self, take puzzle: Puzzle) -> Game {
-  claim result == @resume(puzzle) and @last_played == puzzle.id and @games == old @games
+pub type Change = opened(PuzzleId) | moved(seen: Game, next: Game)
 
-  @last_played = puzzle.id
-  @resume(puzzle)
+// Makes the changes in order. Returns false if any of the moves was refused.
+pub fn Shelf.apply(edit self, changes: [Change]) -> Bool {
+  // A saved game only changes by a move on its own ball, from a player who had seen it.
+  claim every id: PuzzleId {
+    @find(id) == old @find(id) or has_move_from(old self, id, changes)
+  }
+
+  // An opening only notes the ball, and such a move is saved.
+  claim if changes is [:opened(id)] { result and @last_played == id and @games == old @games }
+  claim if changes is [:moved(seen, next)] {
+    result == (old @resume(next.puzzle) == seen) and if result { @resume(next.puzzle) == next }
+  }
+
+  var is_saved = true
+  for at, change in changes {
+    invariant if at == 0 { is_saved and identical(self, old self) }
+    invariant if at == 1 and changes[0] is :opened(id) {
+      is_saved and @last_played == id and @games == old @games
+    }
+
+    invariant if at == 1 and changes[0] is :moved(seen, next) {
+      is_saved == (old @resume(next.puzzle) == seen)
+        and if is_saved { @resume(next.puzzle) == next }
+    }
+
+    match change {
+      :opened(id) => @last_played = id
+      :moved(seen, next) => if not @save_move(seen, next) { is_saved = false }
+    }
+  }
+
+  is_saved
+}
+
+spec fn has_move_from(shelf: Shelf, id: PuzzleId, changes: [Change]) -> Bool {
+  any change in changes {
+    change is :moved(seen, next) and next.puzzle.id == id and shelf.resume(next.puzzle) == seen
+  }
 }
 
 // Saves a move from the game that the player saw. Returns false if the shelf no longer has that

@@ -1,4 +1,4 @@
-import ./helpers { after_writing, clueless_game, first_game, shown }
+import ./helpers { after_writing, clueless_game, first_game, shown, tricky_game }
 import ./hint { with_hint }
 import ./puzzle { Level }
 
@@ -15,6 +15,22 @@ test "a game comes back with only a hint, with only a word, and after starting o
   }
 
   expect shelf.games == []
+}
+
+test "of the changes that waited, only moves on a ball that another tab changed are refused" {
+  (spice, canal) =
+    (after_writing(first_game(), 0, "spice"), after_writing(tricky_game(2), 0, "canal"))
+  cider = after_writing(first_game(), 0, "cider")
+  var shelf = Shelf {}
+  expect shelf.apply([:moved(first_game(), spice)])
+  expect not shelf.apply([
+    :moved(first_game(), cider),
+    :moved(cider, first_game()),
+    :moved(tricky_game(2), canal),
+    :opened(PuzzleId { number: 3 }),
+  ])
+  expect shelf.resume(spice.puzzle) == spice and shelf.resume(canal.puzzle) == canal
+  expect shelf.last_played == PuzzleId { number: 3 }
 }
 
 // Face 7 of Clueless 1 starts as .ALA., and edges 10 and 20 are its blanks. The hidden ball has
