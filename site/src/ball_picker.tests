@@ -1,7 +1,7 @@
 import json
 import test_tabs { BrowserTab, css, open_blank_tab, open_tab }
 import ./helpers { hidden_reading }
-import ./page_helpers { letters_on, text_of, write }
+import ./page_helpers { letters_on, messages, text_of, write }
 import ./puzzle { Puzzle }
 import ./shape { faces }
 import ./shelf { SavedGame, Shelf }
@@ -39,6 +39,32 @@ test "a link opens its ball, and a broken link opens the first" {
   tab.visit("/?level=clueless&ball=9999")
   expect text_of(tab, "[aria-pressed=true], #ball-number") == "Clueless | Ball 9999"
   expect text_of(tab, "#clue") == "1 Any word that fits" and tab.is_disabled("Next ball")
+}
+
+fn ball_shown(tab: BrowserTab) -> Text { text_of(tab, "[aria-pressed=true], #ball-number") }
+
+test "a garbled link says so, and the address becomes that of the ball that's shown" {
+  set_time_limit(120s)
+  tab = open_tab(
+    each(
+      "/?level=tricky&ball=7.",
+      "/?level=Tricky&ball=7",
+      "/?level=tricky&ball=10000",
+      "/?level=tricky",
+      "/?ball=7",
+    )
+  )
+  expect messages(tab) == ["The link's ball couldn't be read, so this is Gentle ball 1."]
+  expect ball_shown(tab) == "Gentle | Ball 1" and tab.address() == "/?level=gentle&ball=1"
+  tab.reload()
+  expect messages(tab) == []
+}
+
+test "other things in the address don't make a link garbled" {
+  tab = open_tab("/?from=mail")
+  expect ball_shown(tab) == "Gentle | Ball 1" and messages(tab) == []
+  tab.visit("/?level=tricky&ball=7&from=mail")
+  expect ball_shown(tab) == "Tricky | Ball 7" and messages(tab) == []
 }
 
 fn listed_letters(tab: BrowserTab) -> Text { faces.map(face => letters_on(tab, face)).join(" ") }

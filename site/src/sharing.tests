@@ -185,6 +185,20 @@ test "a link that's cut short or garbled opens the plain ball, and says so" {
     == "....L ..T.. ...E. ...G. ..... L.... T.... ..... .E... .G... ..... ....."
 }
 
+test "a link whose ball is garbled has its progress ignored, even on the ball that it came from" {
+  set_time_limit(120s)
+  tab = open_tab("/?level=tricky&ball=2")
+  write_on(tab, 0, "canal")
+  write_on(tab, 1, "coast")
+  link = share(tab)
+  tab.click("Undo")
+  saved = tab.stored(:local, "shelf")
+  tab.visit(link.replace("ball=2", "ball=2x"))
+  expect messages(tab) == ["The link's ball couldn't be read, so this is Tricky ball 2."]
+  expect text_of(tab, "li .word") == "CANAL" and tab.count(css("dialog")) == 0
+  expect tab.address() == "/?level=tricky&ball=2" and tab.stored(:local, "shelf") == saved
+}
+
 // This has its own game on the sample's ball, and on Gentle 1.
 fn browser_with_work() -> BrowserTab {
   tab = open_tab("/")
