@@ -67,6 +67,33 @@ test "other things in the address don't make a link garbled" {
   expect ball_shown(tab) == "Tricky | Ball 7" and messages(tab) == []
 }
 
+test "whatever its level and ball, a link opens the ball that it names or says that it couldn't" {
+  set_time_limit(240s)
+  level = each("", "level=tricky", "level", "level=TRICKY", "level=tricky)", "level=%ff")
+  tab = open_tab("/?level=gentle&ball=2")
+  tab.click("Clueless")
+  tab.click("Hint")
+  saved = tab.stored(:local, "shelf")
+  for ball in [
+    "", "ball=7", "ball=", "ball=0", "ball=-7", "ball=7%20", "ball=99999999999999999999",
+  ] {
+    link = "/?{level}&{ball}"
+    tab.visit(link)
+    expected: (Text, Text, List<Text>) = match (level, ball) {
+      ("level=tricky", "ball=7") => ("Tricky | Ball 7", link, [])
+      ("", "") => ("Clueless | Ball 2", link, [])
+      else => (
+        "Clueless | Ball 2",
+        "/?level=clueless&ball=2",
+        ["The link's ball couldn't be read, so this is Clueless ball 2."],
+      )
+    }
+
+    expect (ball_shown(tab), tab.address(), messages(tab)) == expected
+    expect tab.stored(:local, "shelf") == saved
+  }
+}
+
 fn listed_letters(tab: BrowserTab) -> Text { faces.map(face => letters_on(tab, face)).join(" ") }
 
 // The page's search runs as JavaScript, and the one in puzzle.tests doesn't.
