@@ -24,10 +24,9 @@ pub view Finale() {
 }
 
 fn summary() -> Text {
-  id = play.game.puzzle.id
   hints = play.game.hints.count(letter => letter is not none)
   help = if hints == 0 { "no hints" } else { hints.with_noun("hint", "hints") }
-  "{id.level.label} ball {id.number}, closed with {help}"
+  "{play.game.puzzle.id.title()}, closed with {help}"
 }
 
 fn challenge() {

@@ -74,17 +74,29 @@ fn linked_puzzle() -> PuzzleId? {
   PuzzleId.parse(try router.query("level"), try router.query("ball"))
 }
 
-// The progress then leaves the address, so that a reload doesn't offer it again over later moves.
-task open_linked_progress {
-  text = router.query("p") else return
+// What has been dealt with then leaves the address, so that a reload doesn't complain of a link
+// again, or offer its progress over later moves.
+task follow_link {
+  has_ball = router.query("level") is not none or router.query("ball") is not none
+  if has_ball and linked_puzzle() is none {
+    toasts.show(
+      "The link's ball couldn't be read, so this is {@game.puzzle.id.title()}.",
+      kind: :warning,
+    )
+  } else {
+    await take_progress(router.query("p") else return)
+  }
+
+  router.replace(link_to(@game.puzzle.id))
+}
+
+fn take_progress(text: Str) {
   if game_from(text, @game.puzzle) is some(shared) {
     await catch_up_on(shared.puzzle.id)
     if await may_replace_with(shared) and change_to(shared) { begin() }
   } else {
     toasts.show("The progress in this link couldn't be read.", kind: :warning)
   }
-
-  router.replace(link_to(@game.puzzle.id))
 }
 
 // Waits until the game is the latest that any tab has saved for this ball. It comes back to the

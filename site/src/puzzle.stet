@@ -31,6 +31,8 @@ pub proof fn a_link_reads_back(id: PuzzleId) {
   claim PuzzleId.parse(id.level.name, "{id.number}") == id
 }
 
+pub fn PuzzleId.title(self) -> Text { "{@level.label} ball {@number}" }
+
 // Returns none before the first ball and after the last.
 pub fn PuzzleId.stepped(self, step: i8) -> PuzzleId? {
   PuzzleId { ..self, number: try BallNumber.of(@number + step) }
