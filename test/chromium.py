@@ -2,6 +2,7 @@
 
 Each tab here has a process and a clock of its own. Faces count from 1, as on the page.
 """
+import base64
 import contextlib
 import functools
 import http.server
@@ -221,6 +222,18 @@ class Tab:
         """The face's letters as the list gives them, with a dot for a blank."""
         said = self.run(f"document.querySelector('li:nth-child({face}) button').ariaDescription")
         return said.removeprefix("Around it: ").replace("blank", ".").replace(", ", "")
+
+    def pixels(self, selector):
+        """The red, green and blue of each pixel that the screen shows where the element is."""
+        picture = self.call("Page.captureScreenshot")["data"]
+        rgba = base64.b64decode(self.run(f"""(async () => {{
+            const box = document.querySelector({selector!r}).getBoundingClientRect();
+            const bitmap = await createImageBitmap(new Blob([Uint8Array.fromBase64({picture!r})]));
+            const pen = new OffscreenCanvas(box.width, box.height).getContext('2d', {{ willReadFrequently: true }});
+            pen.drawImage(bitmap, -Math.round(box.x), -Math.round(box.y));
+            return new Uint8Array(pen.getImageData(0, 0, box.width, box.height).data).toBase64();
+        }})()"""))
+        return list(zip(rgba[0::4], rgba[1::4], rgba[2::4]))
 
 
 def run_cases(cases, flags=()):
