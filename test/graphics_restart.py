@@ -2,7 +2,7 @@
 """The browser's graphics restart, which wipes every canvas."""
 import time
 
-from chromium import eventually, expect, run_cases
+from chromium import Browser, eventually, expect, run_cases
 
 # These have Chromium keep canvases on a GPU, which is drawn in software.
 GPU = ["--enable-gpu", "--use-angle=swiftshader", "--enable-unsafe-swiftshader",
@@ -23,17 +23,23 @@ def pictures(tab):
     return [tab.pixels(view) for view in VIEWS]
 
 
-def restart_graphics(tab):
+def nothing(tab):
+    pass
+
+
+def restart_graphics(tab, meanwhile=nothing):
     tab.run("window.restored = 0")
     tab.chromium.call("Browser.crashGpuProcess")
+    meanwhile(tab)
     eventually(lambda: tab.run("restored"), len(VIEWS), within=60)
 
 
 def expect_to_show(tab, wanted):
-    """Edges may be smoothed a little differently, but one wrong letter is over 100 pixels."""
+    """A canvas that comes back in a hidden tab rounds some of its colors the other way."""
     for view, seen, before in zip(VIEWS, pictures(tab), wanted):
-        changed = sum(abs(sum(a) - sum(b)) > 200 for a, b in zip(seen, before, strict=True))
-        assert changed < 20, f"{changed} pixels of {view} have changed"
+        changed = sum(a != b and max(abs(x - y) for x, y in zip(a, b)) > 1
+                      for a, b in zip(seen, before, strict=True))
+        assert changed == 0, f"{changed} pixels of {view} have changed"
 
 
 def both_views_come_back_untouched(browser):
@@ -41,9 +47,56 @@ def both_views_come_back_untouched(browser):
     tab.write("SPICE")
     tab.type("SCA")
     before = pictures(tab)
-    restart_graphics(tab)
-    expect_to_show(tab, before)
+    for _ in range(2):
+        restart_graphics(tab)
+        expect_to_show(tab, before)
     expect(tab.run("document.querySelector('#word').value"), "SCA")
 
 
-run_cases([(both_views_come_back_untouched,)], GPU)
+def fold_a_hinge(tab):
+    tab.write("SPICE")
+    tab.write("SCARF")
+
+
+def close_the_ball(tab):
+    for word in "SPICE SCARF PROOF CRIME MAGIC NIECE TREAD ORDER CORAL AISLE".split():
+        tab.write(word)
+
+
+def type_a_word(tab):
+    tab.type("PROOF")
+
+
+def set_window(tab, state):
+    window = tab.call("Browser.getWindowForTarget")["windowId"]
+    tab.chromium.call("Browser.setWindowBounds", windowId=window, bounds={"windowState": state})
+    eventually(lambda: tab.run("document.hidden"), state == "minimized")
+
+
+def hide(tab):
+    set_window(tab, "minimized")
+
+
+def show(tab):
+    time.sleep(1)
+    set_window(tab, "normal")
+
+
+def a_restart_changes_nothing_in_the_views(browser, before, meanwhile):
+    """They're compared with those of a browser that's played the same way, with no restart."""
+    undisturbed = open_still(Browser(browser.chromium))
+    before(undisturbed)
+    meanwhile(undisturbed)
+    wanted = pictures(undisturbed)
+    undisturbed.call("Page.close")
+
+    tab = open_still(browser)
+    before(tab)
+    time.sleep(0.5)
+    restart_graphics(tab, meanwhile)
+    expect_to_show(tab, wanted)
+
+
+PLAYS = [(close_the_ball, nothing), (fold_a_hinge, type_a_word), (hide, show)]
+run_cases([(both_views_come_back_untouched,),
+           *((a_restart_changes_nothing_in_the_views, *play) for play in PLAYS)], GPU)
