@@ -13,12 +13,16 @@ pub view Picture(folds: Folds, camera: Camera, selected: Face?, ...canvas) {
   var surface: HTMLCanvasElement? = none
   var size = vec2(0.0, 0.0)
 
+  // When the browser's graphics restart, it gives the canvas back blank.
+  var wipe_count = 0
+
   // These don't depend on the letters, so typing doesn't work them out again.
   live scene = Scene(folds, camera, @size)
   live threads = selected.map(face => threads_of(face, @scene, @size)) else []
 
-  fn follow_size(canvas: HTMLCanvasElement) {
+  fn follow_canvas(canvas: HTMLCanvasElement) {
     @surface = canvas
+    canvas.on_contextrestored(_ => @wipe_count += 1)
     ResizeObserver(_ => {
       bounds = canvas.get_bounding_client_rect()
       @size = vec2(bounds.width, bounds.height)
@@ -26,7 +30,7 @@ pub view Picture(folds: Folds, camera: Camera, selected: Face?, ...canvas) {
   }
 
   task repaint {
-    restart on folds, camera, play.pictured_board, selected, @size
+    restart on folds, camera, play.pictured_board, selected, @size, @wipe_count
 
     canvas = @surface else return
     pen = blank_pen(canvas, @size.x, @size.y) else return
@@ -35,7 +39,7 @@ pub view Picture(folds: Folds, camera: Camera, selected: Face?, ...canvas) {
     paint.paint_threads(pen, @threads)
   }
 
-  <canvas role="img" on.mount={follow_size(element)} ...></canvas>
+  <canvas role="img" on.mount={follow_canvas(element)} ...></canvas>
 }
 
 // Setting the canvas's size wipes it. The pen then draws in CSS pixels, however dense the screen
