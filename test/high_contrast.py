@@ -1,0 +1,79 @@
+#!/usr/bin/env python3
+"""The page in a high-contrast theme, which forces its own colors on most things."""
+import collections
+import time
+
+from chromium import expect, run_cases
+
+SELECTED_ROW = "li [aria-current=true]"
+
+
+def open_in_theme(browser, theme):
+    """Face 1 is then finished, face 3 is impossible, and face 4 is open."""
+    tab = browser.open("/?level=tricky&ball=39")
+    features = {"forced-colors": "active", "prefers-color-scheme": theme, "prefers-reduced-motion": "reduce"}
+    tab.call("Emulation.setEmulatedMedia", features=[{"name": k, "value": v} for k, v in features.items()])
+    tab.write("PRUNE")
+    tab.type("RURAL")
+    tab.click("Turn")
+    tab.click("Turn")
+    tab.enter()
+    return tab
+
+
+def luminance(color):
+    linear = [c / 12.92 if c <= 0.04045 else ((c + 0.055) / 1.055) ** 2.4 for c in (c / 255 for c in color)]
+    return 0.2126 * linear[0] + 0.7152 * linear[1] + 0.0722 * linear[2]
+
+
+def contrast(a, b):
+    darker, lighter = sorted([luminance(a), luminance(b)])
+    return (lighter + 0.05) / (darker + 0.05)
+
+
+def commonest(pixels):
+    return collections.Counter(pixels).most_common(1)[0][0]
+
+
+def contrasts_in(tab, selector):
+    """Gives each text in the element, with its contrast to what the screen has behind it."""
+    time.sleep(0.3)
+    pixels = tab.pixels(selector)
+    width, texts = tab.run(f"""{{
+        const root = document.querySelector({selector!r}), origin = root.getBoundingClientRect();
+        const walker = document.createTreeWalker(root, NodeFilter.SHOW_TEXT), texts = [];
+        while (walker.nextNode()) {{
+            const text = walker.currentNode, range = new Range();
+            range.selectNode(text);
+            const box = range.getClientRects()[0];
+            if (!box?.width || !text.data.trim() || text.parentElement.closest(':disabled, .sr-only')) continue;
+            texts.push([text.data, getComputedStyle(text.parentElement).color.match(/\\d+/g).map(Number),
+                        [box.x - origin.x, box.y - origin.y, box.width, box.height].map(Math.round)]);
+        }}
+        [Math.floor(origin.width), texts]
+    }}""")
+    found = []
+    for text, ink, (left, top, across, down) in texts:
+        behind = commonest(pixels[y * width + x] for y in range(top, top + down) for x in range(left, left + across))
+        found.append((text, round(contrast(ink[:3], behind), 2)))
+    return found
+
+
+def expect_legible(contrasts):
+    assert contrasts, "there's no text"
+    expect([(text, ratio) for text, ratio in contrasts if ratio < 4.5], [])
+
+
+def the_selected_row_is_legible_and_stands_out(browser, theme):
+    tab = open_in_theme(browser, theme)
+    rows = {1: ["Dried plum", "PRUNE"], 3: ["Ending for straw or goose", "Impossible"], 4: ["Price of your thoughts"]}
+    for face, texts in rows.items():
+        tab.pick(face)
+        contrasts = contrasts_in(tab, SELECTED_ROW)
+        expect([text for text, _ in contrasts], [str(face), *texts])
+        expect_legible(contrasts)
+        assert contrast(commonest(tab.pixels(SELECTED_ROW)), commonest(tab.pixels("ol"))) >= 3, "it blends in"
+
+
+CASES = [the_selected_row_is_legible_and_stands_out]
+run_cases((case, theme) for case in CASES for theme in ["light", "dark"])
