@@ -21,6 +21,9 @@ from concurrent.futures import Future
 
 PATIENCE = 60
 
+# These close Gentle 1.
+ANSWERS = "SPICE SCARF PROOF CRIME MAGIC NIECE TREAD ORDER CORAL AISLE".split()
+
 
 def expect(seen, wanted):
     assert seen == wanted, f"expected {wanted!r}, but saw {seen!r}"
@@ -222,6 +225,10 @@ class Tab:
         """The face's letters as the list gives them, with a dot for a blank."""
         said = self.run(f"document.querySelector('li:nth-child({face}) button').ariaDescription")
         return said.removeprefix("Around it: ").replace("blank", ".").replace(", ", "")
+
+    def wait_for_frames(self):
+        """With less motion, this is enough for a change to be drawn."""
+        self.run("(async () => { for (let i = 0; i < 6; i++) await new Promise(requestAnimationFrame) })()")
 
     def pixels(self, selector):
         """The red, green and blue of each pixel that the screen shows where the element is."""

@@ -2,7 +2,7 @@
 """The browser's graphics restart, which wipes every canvas."""
 import time
 
-from chromium import Browser, eventually, expect, run_cases
+from chromium import ANSWERS, Browser, eventually, expect, run_cases
 
 # These have Chromium keep canvases on a GPU, which is drawn in software.
 GPU = ["--enable-gpu", "--use-angle=swiftshader", "--enable-unsafe-swiftshader",
@@ -19,7 +19,7 @@ def open_still(browser):
 
 
 def pictures(tab):
-    time.sleep(0.5)
+    tab.wait_for_frames()
     return [tab.pixels(view) for view in VIEWS]
 
 
@@ -59,7 +59,7 @@ def fold_a_hinge(tab):
 
 
 def close_the_ball(tab):
-    for word in "SPICE SCARF PROOF CRIME MAGIC NIECE TREAD ORDER CORAL AISLE".split():
+    for word in ANSWERS:
         tab.write(word)
 
 

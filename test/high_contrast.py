@@ -1,9 +1,8 @@
 #!/usr/bin/env python3
 """The page in a high-contrast theme, which forces its own colors on most things."""
 import collections
-import time
 
-from chromium import expect, run_cases
+from chromium import ANSWERS, eventually, expect, run_cases
 
 SELECTED_ROW = "li [aria-current=true]"
 
@@ -37,7 +36,7 @@ def commonest(pixels):
 
 def contrasts_in(tab, selector):
     """Gives each text in the element, with its contrast to what the screen has behind it."""
-    time.sleep(0.3)
+    tab.wait_for_frames()
     pixels = tab.pixels(selector)
     width, texts = tab.run(f"""{{
         const root = document.querySelector({selector!r}), origin = root.getBoundingClientRect();
@@ -75,5 +74,38 @@ def the_selected_row_is_legible_and_stands_out(browser, theme):
         assert contrast(commonest(tab.pixels(SELECTED_ROW)), commonest(tab.pixels("ol"))) >= 3, "it blends in"
 
 
-CASES = [the_selected_row_is_legible_and_stands_out]
+def all_text_is_legible(browser, theme):
+    """That's on every screen, and under the pointer. Only a disabled control's is left out."""
+    tab = open_in_theme(browser, theme)
+
+    # The rules then fit without scrolling.
+    tab.call("Emulation.setDeviceMetricsOverride", width=1280, height=1200, deviceScaleFactor=1, mobile=False)
+    contrasts = []
+    for selector in ["[aria-pressed=true]", "li:nth-child(3) button", SELECTED_ROW]:
+        box = tab.run(f"document.querySelector({selector!r}).getBoundingClientRect().toJSON()")
+        tab.call("Input.dispatchMouseEvent", type="mouseMoved", x=box["x"] + 9, y=box["y"] + 9)
+        contrasts += contrasts_in(tab, selector)
+
+    for opener, closer in [("How to play", "Play"), ("Start over", "Cancel")]:
+        tab.click(opener)
+        contrasts += contrasts_in(tab, "dialog[open]")
+        tab.on_button(closer, "button.click()")
+
+    tab.visit("/?level=clueless&ball=1")
+    tab.type("MUSIC")
+    contrasts += contrasts_in(tab, ".page")
+
+    tab.visit("/?level=gentle&ball=1")
+    for word in ANSWERS:
+        tab.write(word)
+    contrasts += contrasts_in(tab, "aside") + contrasts_in(tab, ".finale")
+
+    # The message that the browser wouldn't copy is one that stays.
+    tab.run("navigator.clipboard.writeText = () => Promise.reject(); document.execCommand = () => false")
+    tab.click("Share progress")
+    eventually(lambda: len(tab.texts("[data-kind=error]")), 1)
+    expect_legible(contrasts + contrasts_in(tab, "[data-kind=error]"))
+
+
+CASES = [the_selected_row_is_legible_and_stands_out, all_text_is_legible]
 run_cases((case, theme) for case in CASES for theme in ["light", "dark"])
