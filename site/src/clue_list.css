@@ -36,3 +36,10 @@ button[aria-current="true"] { background: #ffb62730 }
 @media (pointer: coarse) and (max-width: 52rem) {
   button { min-height: 2.5rem }
 }
+
+/* The look takes a selected control out of a high-contrast theme's forced colors, so none of the
+   colors above may reach it. */
+@media (forced-colors: active) {
+  button[aria-current="true"] { background: Highlight; color: HighlightText; outline-color: CanvasText }
+  button[aria-current="true"] > * { background: none; color: inherit !important }
+}
