@@ -1,11 +1,11 @@
 // These read the letters from both canvases while the net is folded.
-import test_tabs { BrowserTab, css, wait }
+import test_tabs { BrowserTab, css, open_tab, wait }
 import ./camera { admiring_tilt, seated }
 import ./helpers { shown, solved_on }
 import ./letter_reader { Alphabet, learn_alphabet }
 import ./motion
 import ./net { folds_for }
-import ./page_helpers { answers, drawing_of, flat_view, open_large, write }
+import ./page_helpers { answers, drawing_of, flat_view, open_large, write, write_on }
 import ./scene { camera_showing }
 import ./shape { faces }
 
@@ -73,6 +73,39 @@ test "both views of a bowl follow a word as it's typed and cleared, and a hint" 
   onlooker.folds = folds_for([0, 1, 2, 3, 4, 5, 7])
   onlooker.camera = camera_showing(8, onlooker.folds, onlooker.camera)
   expect onlooker.read(8) == ("COR.L", "COR.L")
+}
+
+// Drags the model until it shows the face, since picking that would clear the field.
+fn Onlooker.drag_to(edit self, face: Face) {
+  goal = camera_showing(face, @folds, @camera)
+  across = ((goal.turn - @camera.turn) / 0.008).round()
+  down = ((goal.tilt - @camera.tilt) / 0.008).round()
+  @tab.point_at(css("#folding"), 500.0, 400.0)
+  @tab.pointer_down()
+  @tab.point_at(css("#folding"), 500.0 + across, 400.0 + down)
+  wait(1s)
+  @tab.pointer_up()
+  @camera = @camera.moved(across * 0.008, down * 0.008)
+}
+
+test "a ball that another tab closes shows its own letters, and not a word that was only typed" {
+  set_time_limit(8m)
+  var onlooker = Onlooker.after_solving(0)
+  onlooker.tab.type("Word", "slice")
+  other = open_tab("/")
+  for face in [0, 1, 3, 4, 5, 6, 7, 8, 9] { write_on(other, face, answers[face]) }
+  expect onlooker.tab.is_visible("Twelve words. You made a ball!")
+  wait(100ms)
+  expect flat_view(onlooker.tab).faces_tinted(:colored) == faces[..]
+
+  onlooker.folds = folds_for(faces)
+  onlooker.camera.tilt = admiring_tilt
+  for (face, letters) in [(0, "SPICE"), (2, "PFOOR")] {
+    onlooker.drag_to(face)
+    expect onlooker.read(face) == (letters, letters)
+    expect drawing_of(onlooker.tab, "folding", onlooker.folds, onlooker.camera).tint(face)
+      == :colored
+  }
 }
 
 // Writes the word on face 1 of a Tricky ball. The reload leaves face 2 selected.
