@@ -29,6 +29,20 @@ pub fn Board.new(game: Game) -> Board {
   }
 }
 
+// What both views show, given the game's own board. `layout` is what Enter would write.
+pub fn Board.with_preview(self, game: Game, face: Face, draft: Draft, layout: Game?) -> Board {
+  // Nothing can be written on a closed ball, so it's shown just as it is, whatever was typed.
+  claim if @is_closed() { result == self }
+
+  // Any other shows the letters that Enter would write, or its own if nothing is typed.
+  claim if not @is_closed() and layout is some(next) { result.letters == next.letters }
+  claim if layout is none and draft.letters.is_empty() { result == self }
+
+  if layout is some(next) { return Board.with_layout(game, face, next) }
+  if @is_closed() or draft.letters.is_empty() { return self }
+  Board.with_draft(game, face, draft)
+}
+
 // Shows the draft in place of the face's word, if it fits. The faces are judged without it, since
 // the first letters of even the right word may lie in the wrong place until the rest are typed.
 pub fn Board.with_draft(game: Game, face: Face, draft: Draft) -> Board {

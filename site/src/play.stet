@@ -41,13 +41,7 @@ pub live verdict = verdict_on(@typed_letters, @game, @selected)
 // Both views show this, and Enter writes it.
 live layout = @verdict.layout_after(@draft.turns)
 
-pub live pictured_board = if @layout is some(layout) {
-  Board.with_layout(@game, @selected, layout)
-} else if @is_drafting {
-  Board.with_draft(@game, @selected, @draft)
-} else {
-  @board
-}
+pub live pictured_board = @board.with_preview(@game, @selected, @draft, @layout)
 
 pub live can_write = @layout is not none
 pub live can_erase = @is_drafting or @game.written[@selected] is not none
