@@ -38,9 +38,9 @@ pub fn Board.with_preview(self, game: Game, face: Face, draft: Draft, layout: Ga
   claim if not @is_closed() and layout is some(next) { result.letters == next.letters }
   claim if layout is none and draft.letters.is_empty() { result == self }
 
+  if @is_closed() { return self }
   if layout is some(next) { return Board.with_layout(game, face, next) }
-  if @is_closed() or draft.letters.is_empty() { return self }
-  Board.with_draft(game, face, draft)
+  if draft.letters.is_empty() { self } else { Board.with_draft(game, face, draft) }
 }
 
 // Shows the draft in place of the face's word, if it fits. The faces are judged without it, since

@@ -1,5 +1,6 @@
 // These read the letters from both canvases while the net is folded.
 import test_tabs { BrowserTab, css, open_tab, wait }
+import ./board { Board }
 import ./camera { admiring_tilt, seated }
 import ./helpers { shown, solved_on }
 import ./letter_reader { Alphabet, learn_alphabet }
@@ -93,7 +94,14 @@ test "a ball that another tab closes shows its own letters, and not a word that 
   var onlooker = Onlooker.after_solving(0)
   onlooker.tab.type("Word", "slice")
   other = open_tab("/")
-  for face in [0, 1, 3, 4, 5, 6, 7, 8, 9] { write_on(other, face, answers[face]) }
+  written = [0, 1, 3, 4, 5, 6, 7, 8, 9].map(number => faces[number])
+  for count, face in written {
+    // The camera keeps face 1 in sight as the hinges fold.
+    onlooker.folds = folds_for(Board(solved_on(written[..count])).finished_faces())
+    onlooker.camera = camera_showing(0, onlooker.folds, onlooker.camera)
+    write_on(other, face, answers[face])
+  }
+
   expect onlooker.tab.is_visible("Twelve words. You made a ball!")
   wait(100ms)
   expect flat_view(onlooker.tab).faces_tinted(:colored) == faces[..]
