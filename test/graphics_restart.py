@@ -34,11 +34,21 @@ def restart_graphics(tab, meanwhile=nothing):
     eventually(lambda: tab.run("restored"), len(VIEWS), within=60)
 
 
+def difference(a, b):
+    return max(abs(x - y) for x, y in zip(a, b))
+
+
+def leeway(picture, width, at):
+    """Given the same calls, Chromium may round a color the other way, or smooth an edge differently."""
+    around = [picture[(at + step) % len(picture)] for step in [-1, 1, -width, width]]
+    return 64 if any(difference(picture[at], pixel) > 1 for pixel in around) else 1
+
+
 def expect_to_show(tab, wanted):
-    """A canvas that comes back in a hidden tab rounds some of its colors the other way."""
     for view, seen, before in zip(VIEWS, pictures(tab), wanted):
-        changed = sum(a != b and max(abs(x - y) for x, y in zip(a, b)) > 1
-                      for a, b in zip(seen, before, strict=True))
+        width = int(tab.run(f"document.querySelector({view!r}).getBoundingClientRect().width"))
+        changed = sum(a != b and difference(a, b) > leeway(before, width, at)
+                      for at, (a, b) in enumerate(zip(seen, before, strict=True)))
         assert changed == 0, f"{changed} pixels of {view} have changed"
 
 
