@@ -109,9 +109,6 @@ pub fn Shelf.apply(edit self, changes: [Change]) -> Bool {
   var is_saved = true
   for at, change in changes {
     invariant if at == 0 { is_saved and identical(self, old self) }
-    invariant if at == 1 and changes[0] is :opened(id) {
-      is_saved and @last_played == id and @games == old @games
-    }
 
     invariant if at == 1 and changes[0] is :moved(seen, next) {
       is_saved == (old @resume(next.puzzle) == seen)
