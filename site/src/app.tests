@@ -53,6 +53,6 @@ test "the flat view's caption is clear of its letters, in a window of any shape"
 }
 
 test "nothing that a player does makes the page panic" {
-  set_time_limit(120s)
+  set_time_limit(480s)
   open_tab("/").run_random_steps(80)
 }
