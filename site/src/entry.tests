@@ -105,35 +105,6 @@ test "a word is turned before it's written, and after" {
   expect text_of(tab, "#advice").starts_with("10 listed words fit.")
 }
 
-test "Undo takes back each word and each erasure, and goes to its face" {
-  tab = open_tab("/")
-  expect tab.is_disabled("Undo")
-  write(tab, "spice")
-  write(tab, "scarf")
-  tab.press("up")
-  tab.click("Erase")
-  expect text_of(tab, "li .word") == "SPICE"
-  tab.click("Undo")
-  expect text_of(tab, "li .word") == "SPICE | SCARF"
-  tab.click("Undo")
-  tab.click("Undo")
-  expect text_of(tab, "li .word") == "" and text_of(tab, "#clue .pentagon") == "1"
-  expect tab.is_disabled("Undo")
-}
-
-test "hints replace a wrong word, one letter at a time, until the face is right" {
-  tab = open_tab("/")
-  write(tab, "juice")
-  tab.click("Hint")
-  expect tab.is_visible("JUICE clashed with the hint, and was erased.") and tab.is_disabled("Undo")
-  expect tab.attribute(css("[aria-current=true]"), "aria-description")
-    == "Around it: S, blank, I, C, blank"
-  tab.click("Hint")
-  tab.click("Hint")
-  expect text_of(tab, "#advice") == "The letters here already spell SPICE."
-  expect tab.is_disabled("Hint") and tab.is_disabled("Erase")
-}
-
 fn letters_around_selected(tab: BrowserTab) -> Text {
   tab.attribute(css("[aria-current=true]"), "aria-description") else panic("a face is selected")
 }

@@ -1,5 +1,4 @@
 import ./helpers { Move, after_move, after_writing, first_game, shown, solved_on }
-import ./hint { with_hint }
 import ./puzzle { PuzzleId }
 import ./ring { Way }
 import ./shape { faces }
@@ -39,15 +38,6 @@ test "a ring that spells two words reads as the one that was written" {
   status = after_writing(first_game(), 11, text).status(11)
   expect status is :finished(reading) and spell(reading.word) == text
 }
-
-test "a hint corrects a wrong letter first, and drops the word that had it" {
-  game = after_writing(first_game(), 0, "slice")
-  hinted = with_hint(game, 2) else panic("there's a hint")
-  expect (shown(game, 2), shown(hinted, 2)) == ("L..OR", "P..OR")
-  expect shown(hinted, 0) == ".PIC." and hinted.written[0] is none
-}
-
-test "a face that's right has no hint to give" { expect with_hint(solved_on([0]), 0) is none }
 
 test "a move loses no other word without cause, and leaves no stray letter" (
   id: PuzzleId,

@@ -1,9 +1,18 @@
 import ./board { Board }
 import ./draft { Draft }
-import ./helpers { Move, after_move, after_writing, shown }
+import ./helpers { Move, after_move, after_writing, first_game, shown, solved_on }
 import ./puzzle { Puzzle, PuzzleId }
 import ./shelf { Shelf }
 import ./words { listed_words, spell }
+
+test "a hint corrects a wrong letter first, and drops the word that had it" {
+  game = after_writing(first_game(), 0, "slice")
+  hinted = with_hint(game, 2) else panic("there's a hint")
+  expect (shown(game, 2), shown(hinted, 2)) == ("L..OR", "P..OR")
+  expect shown(hinted, 0) == ".PIC." and hinted.written[0] is none
+}
+
+test "a face that's right has no hint to give" { expect with_hint(solved_on([0]), 0) is none }
 
 test "only the revealed letter is shown as a hint, however many words turn" {
   fresh = Game(Puzzle(PuzzleId { level: :tricky }))
