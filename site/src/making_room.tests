@@ -1,6 +1,6 @@
 // Making room, as a player sees it. Faces count from 0 here, and from 1 on the page.
 import test_tabs { BrowserTab, css, open_tab }
-import ./page_helpers { hint_on, letters_on, messages, pick, text_of, write, write_on }
+import ./page_helpers { hint_on, letters_on, lying, messages, pick, text_of, write, write_on }
 import ./shape { Face }
 
 with test_tabs
@@ -12,8 +12,6 @@ fn advice_for(tab: BrowserTab, face: Face, typed: Str) -> Text {
   tab.type("Word", typed)
   text_of(tab, "#advice")
 }
-
-fn lying(tab: BrowserTab, faces: [Face]) -> List<Text> { faces.map(face => letters_on(tab, face)) }
 
 fn red_faces(tab: BrowserTab) -> Text { text_of(tab, "li .impossible") }
 

@@ -11,6 +11,9 @@ pub const answers = [
   "TEASE",
 ]
 
+// Tricky 2, with CANAL and COAST on the first two faces, and the hint M on the third.
+pub const sample_link = "/?level=tricky&ball=2&p=CANAL8COAST3000000000000000000000000000000000000000000000000000000000000000000000000M0000000000000000022f145ae"
+
 // A large window makes a letter's strokes several pixels wide.
 pub fn open_large() -> BrowserTab {
   tab = open_tab("/")
@@ -26,6 +29,8 @@ pub fn write(tab: BrowserTab, word: Str) {
 
 pub fn text_of(tab: BrowserTab, selector: Str) -> Text { tab.texts(css(selector)).join(" | ") }
 
+pub fn ball_shown(tab: BrowserTab) -> Text { text_of(tab, "[aria-pressed=true], #ball-number") }
+
 fn row_of(face: Face) -> Text { css("li:nth-child({face + 1}) button") }
 
 pub fn pick(tab: BrowserTab, face: Face) { tab.press_in(row_of(face), "enter") }
@@ -38,6 +43,16 @@ pub fn write_on(tab: BrowserTab, face: Face, word: Str) {
 pub fn hint_on(tab: BrowserTab, face: Face) {
   pick(tab, face)
   tab.click("Hint")
+}
+
+// This has its own game on the sample's ball, and on Gentle 1.
+pub fn browser_with_work() -> BrowserTab {
+  tab = open_tab("/")
+  write(tab, "spice")
+  tab.visit("/?level=tricky&ball=2")
+  hint_on(tab, 11)
+  write_on(tab, 8, "earth")
+  tab
 }
 
 // Returns the link that's copied, from its path on.
@@ -55,6 +70,10 @@ pub fn messages(tab: BrowserTab) -> List<Text> {
 pub fn letters_on(tab: BrowserTab, face: Face) -> Text {
   said = tab.attribute(row_of(face), "aria-description") else panic("each row has one")
   said.replace("Around it: ", "").replace("blank", ".").replace(", ", "")
+}
+
+pub fn lying(tab: BrowserTab, chosen: [Face]) -> List<Text> {
+  chosen.map(face => letters_on(tab, face))
 }
 
 // One of the page's canvases, with where things should be on it.

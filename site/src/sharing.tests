@@ -1,14 +1,13 @@
 // Sharing progress, as a player sees it. Faces count from 0 here, and from 1 on the page.
+// Links that can't be read are in address.tests.
 import test_tabs { BrowserTab, css, open_blank_tab, open_tab }
 import ./page_helpers {
-  answers, hint_on, letters_on, messages, pick, share, text_of, write, write_on,
+  answers, browser_with_work, hint_on, letters_on, lying, messages, pick, sample_link, share,
+  text_of, write, write_on,
 }
-import ./shape { Face, faces }
+import ./shape { faces }
 
 with test_tabs
-
-// Tricky 2, with CANAL and COAST on the first two faces, and the hint M on the third.
-const sample_link = "/?level=tricky&ball=2&p=CANAL8COAST3000000000000000000000000000000000000000000000000000000000000000000000000M0000000000000000022f145ae"
 
 test "Share progress copies the ball's link with the progress at its end, and says so" {
   set_time_limit(120s)
@@ -82,10 +81,6 @@ test "if the browser won't copy, a message gives the whole link, and it fits a p
 }
 
 fn open_elsewhere(link: Str) -> BrowserTab { open_tab(link, browser: "second") }
-
-fn lying(tab: BrowserTab, chosen: [Face]) -> List<Text> {
-  chosen.map(face => letters_on(tab, face))
-}
 
 fn selected_number(tab: BrowserTab) -> Text { text_of(tab, "#clue .pentagon") }
 
@@ -168,53 +163,10 @@ test "a closed ball is shared with its hint, and Challenge a friend still gives 
   }
 }
 
-const unreadable = "The progress in this link couldn't be read."
-
-test "a link that's cut short or garbled opens the plain ball, and says so" {
-  set_time_limit(120s)
-  link = each(
-    "{sample_link[..sample_link.size - 3]}",
-    sample_link.replace("COAST", "ROAST"),
-    "/?level=tricky&ball=2&p=%ff%",
-    "/?level=tricky&ball=2&p=",
-    "/?level=tricky&ball=2&p",
-  )
-  tab = open_elsewhere(link)
-  expect messages(tab) == [unreadable] and tab.is_disabled("Start over")
-  expect lying(tab, faces).join(" ")
-    == "....L ..T.. ...E. ...G. ..... L.... T.... ..... .E... .G... ..... ....."
-}
-
-test "a link whose ball is garbled has its progress ignored, even on the ball that it came from" {
-  set_time_limit(120s)
-  tab = open_tab("/?level=tricky&ball=2")
-  write_on(tab, 0, "canal")
-  write_on(tab, 1, "coast")
-  link = share(tab)
-  tab.click("Undo")
-  saved = tab.stored(:local, "shelf")
-  tab.visit(link.replace("ball=2", "ball=2x"))
-  expect messages(tab) == ["The link's ball couldn't be read, so this is Tricky ball 2."]
-  expect text_of(tab, "li .word") == "CANAL" and tab.count(css("dialog")) == 0
-  expect tab.address() == "/?level=tricky&ball=2" and tab.stored(:local, "shelf") == saved
-}
-
-// This has its own game on the sample's ball, and on Gentle 1.
-fn browser_with_work() -> BrowserTab {
-  tab = open_tab("/")
-  write(tab, "spice")
-  tab.visit("/?level=tricky&ball=2")
-  hint_on(tab, 11)
-  write_on(tab, 8, "earth")
-  tab
-}
-
-test "a link that can't be read, or that's declined, leaves the browser's own game" {
+test "a link that's declined leaves the browser's own game" {
   set_time_limit(120s)
   tab = browser_with_work()
   before = (lying(tab, faces), tab.stored(:local, "shelf"))
-  tab.visit(sample_link[..sample_link.size - 3])
-  expect messages(tab) == [unreadable] and tab.count(css("dialog")) == 0
   tab.visit(sample_link)
   tab.reload()
   tab.click("Keep mine")
