@@ -1,5 +1,5 @@
 import test_tabs { BrowserTab, css, open_tab }
-import ./page_helpers { flat_view, text_of, write }
+import ./page_helpers { flat_view, letters_on, row_of, selected_number, text_of, write }
 
 with test_tabs
 
@@ -23,9 +23,9 @@ test "each of the ten words that the owner added can be written" {
   set_time_limit(120s)
   tab = open_tab("/?level=tricky&ball=1")
   for word in "ADMIN ALINE ATRIA NAANS OATER RAITA RECON REDOS TESLA UNBOX".words() {
-    tab.click(css("li:nth-child(4) button"))
+    tab.click(row_of(3))
     write(tab, word)
-    expect text_of(tab, "li:nth-child(4) .word") == word
+    expect tab.texts(row_of(3, part: ".word")) == [word]
   }
 }
 
@@ -66,7 +66,7 @@ test "a right word isn't blamed for a face that another word made impossible" {
   write(tab, "juice")
   flat_view(tab).click(5)
   write(tab, "niece")
-  moved_to = text_of(tab, "#clue .pentagon")
+  moved_to = selected_number(tab)
   flat_view(tab).click(5)
   expect text_of(tab, "#advice") == "NIECE is written here. Type to replace it."
   expect moved_to == "7"
@@ -105,14 +105,10 @@ test "a word is turned before it's written, and after" {
   expect text_of(tab, "#advice").starts_with("10 listed words fit.")
 }
 
-fn letters_around_selected(tab: BrowserTab) -> Text {
-  tab.attribute(css("[aria-current=true]"), "aria-description") else panic("a face is selected")
-}
-
 // Face 4 of this ball starts blank.
 test "Space reaches all ten ways on a blank face, before the word is written and after" {
   tab = open_tab("/?level=tricky&ball=1")
-  row = css("li:nth-child(4) button")
+  row = row_of(3)
   var drafted = Set<Text>(), turned = Set<Text>()
   tab.click(row)
   for presses in 0..10 {
@@ -120,12 +116,12 @@ test "Space reaches all ten ways on a blank face, before the word is written and
     for _ in 0..presses { tab.press("space") }
     tab.press("enter")
     tab.click(row)
-    drafted.add(letters_around_selected(tab))
+    drafted.add(letters_on(tab, 3))
   }
 
   for _ in 0..10 {
     tab.press("space")
-    turned.add(letters_around_selected(tab))
+    turned.add(letters_on(tab, 3))
   }
 
   expect drafted.size == 10 and turned == drafted
@@ -135,11 +131,10 @@ test "Space reaches all ten ways on a blank face, before the word is written and
 fn effects_of(tab: BrowserTab, keys: [Str], move_focus: fn()) -> List<Text> {
   var effects = List<Text>()
   for key in keys {
-    tab.click(css("li:nth-child(8) button"))
+    tab.click(row_of(7))
     move_focus()
     tab.press(key)
-    around = tab.attribute(css("li:nth-child(8) button"), "aria-description") else ""
-    effects.push("{key}: {tab.value("Word")}, {around}")
+    effects.push("{key}: {tab.value("Word")}, {letters_on(tab, 7)}")
   }
 
   effects

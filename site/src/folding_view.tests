@@ -1,5 +1,5 @@
 import test_tabs { BrowserTab, TestColor, css, open_tab, wait }
-import ./page_helpers { answers, drawing_of, flat_view, text_of, write }
+import ./page_helpers { answers, drawing_of, flat_view, selected_number, text_of, write }
 
 with test_tabs
 
@@ -32,7 +32,7 @@ test "a drag turns the model and selects nothing, and a click then finds the fac
   tab.point_at(stage, 500.0, 280.0)
   wait(1s)
   tab.pointer_up()
-  expect text_of(tab, "#clue .pentagon") == "1"
+  expect selected_number(tab) == "1"
 
   turned = drawing_of(tab, "folding", flat, seated.moved(1.6, 0.24))
   turned.click(11)
@@ -56,10 +56,10 @@ test "a touch that's interrupted selects nothing, and the next tap works" {
   center = drawing_of(tab, "folding", flat, seated).scene.panel_of(4).center
   tab.finger_down(stage, center.x, center.y)
   tab.cancel_touch()
-  expect text_of(tab, "#clue .pentagon") == "1"
+  expect selected_number(tab) == "1"
   tab.finger_down(stage, center.x, center.y)
   tab.finger_up()
-  expect text_of(tab, "#clue .pentagon") == "5" and not tab.is_focused("Word")
+  expect selected_number(tab) == "5" and not tab.is_focused("Word")
 }
 
 test "the arrow keys turn the model, at once if the player wants less motion" {

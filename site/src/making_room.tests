@@ -1,6 +1,6 @@
 // Making room, as a player sees it. Faces count from 0 here, and from 1 on the page.
 import test_tabs { BrowserTab, css, open_tab }
-import ./page_helpers { hint_on, letters_on, lying, messages, pick, text_of, write, write_on }
+import ./page_helpers { hint_on, letters_on, lying, messages, pick, selected_number, text_of, write, write_on }
 import ./shape { Face }
 
 with test_tabs
@@ -29,7 +29,7 @@ test "a written word turns to make room, in one move that Undo takes back and a 
   expect tab.name_of(css("#folding")) == "The ball, with 1 of its 11 hinges folded"
   tab.click("Undo")
   expect letters_on(tab, 0) == "CANAL" and text_of(tab, "li .word") == "CANAL"
-  expect text_of(tab, "#clue .pentagon") == "2"
+  expect selected_number(tab) == "2"
   write(tab, "coast")
   tab.reload()
   expect lying(tab, [0, 1]) == ["ANACL", "ASTCO"]

@@ -31,7 +31,10 @@ pub fn text_of(tab: BrowserTab, selector: Str) -> Text { tab.texts(css(selector)
 
 pub fn ball_shown(tab: BrowserTab) -> Text { text_of(tab, "[aria-pressed=true], #ball-number") }
 
-fn row_of(face: Face) -> Text { css("li:nth-child({face + 1}) button") }
+pub fn selected_number(tab: BrowserTab) -> Text { text_of(tab, "#clue .pentagon") }
+
+// The face's row in the list, or a part of that row.
+pub fn row_of(face: Face, part: Str = "button") -> Text { css("li:nth-child({face + 1}) {part}") }
 
 pub fn pick(tab: BrowserTab, face: Face) { tab.press_in(row_of(face), "enter") }
 

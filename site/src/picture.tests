@@ -6,7 +6,7 @@ import ./helpers { shown, solved_on }
 import ./letter_reader { Alphabet, learn_alphabet }
 import ./motion
 import ./net { folds_for }
-import ./page_helpers { answers, drawing_of, flat_view, open_large, write, write_on }
+import ./page_helpers { answers, drawing_of, flat_view, open_large, row_of, write, write_on }
 import ./scene { camera_showing }
 import ./shape { faces }
 
@@ -35,7 +35,7 @@ fn Onlooker.after_solving(count: Int) -> Onlooker {
 }
 
 fn Onlooker.pick(edit self, face: Face) {
-  @tab.click(css("li:nth-child({face + 1}) button"))
+  @tab.click(row_of(face))
   @camera = camera_showing(face, @folds, @camera)
 }
 

@@ -1,6 +1,6 @@
 // Moves and Undo. Making room and taking hints have files of their own.
 import test_tabs { open_tab }
-import ./page_helpers { text_of, write }
+import ./page_helpers { selected_number, text_of, write }
 
 with test_tabs
 
@@ -16,7 +16,7 @@ test "Undo takes back each word and each erasure, and goes to its face" {
   expect text_of(tab, "li .word") == "SPICE | SCARF"
   tab.click("Undo")
   tab.click("Undo")
-  expect text_of(tab, "li .word") == "" and text_of(tab, "#clue .pentagon") == "1"
+  expect text_of(tab, "li .word") == "" and selected_number(tab) == "1"
   expect tab.is_disabled("Undo")
 }
 

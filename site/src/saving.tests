@@ -1,9 +1,9 @@
 // What the browser keeps, and how several tabs share it. A tab that's busy opening a ball can't be
 // staged here, so test/two_tabs.py and test/busy_tab.py have those cases.
 import json
-import test_tabs { BrowserTab, css, open_blank_tab, open_tab }
+import test_tabs { BrowserTab, open_blank_tab, open_tab }
 import ./helpers { hidden_reading }
-import ./page_helpers { letters_on, text_of, write }
+import ./page_helpers { letters_on, row_of, selected_number, text_of, write }
 import ./shelf { SavedGame }
 
 with test_tabs
@@ -21,7 +21,7 @@ test "each ball keeps its own words and hints, even after a reload" {
   tab.visit("/")
   expect text_of(tab, "#ball-number") == "Ball 2"
   tab.click("Previous ball")
-  expect text_of(tab, "li .word") == "SPICE | SCARF" and text_of(tab, "#clue .pentagon") == "3"
+  expect text_of(tab, "li .word") == "SPICE | SCARF" and selected_number(tab) == "3"
 }
 
 // The page wrote this when a hint was saved as just its edge.
@@ -123,7 +123,7 @@ test "no control loses a word or a hint that its tab hasn't seen, on this ball o
     ["Start over", "Erase them"],
   )
   tab = open_tab("/")
-  row = css("li:nth-child(8) button")
+  row = row_of(7)
   tab.click(row)
   write(tab, "delve")
   tab.click(row)

@@ -1,10 +1,7 @@
 // Sharing progress, as a player sees it. Faces count from 0 here, and from 1 on the page.
 // Links that can't be read are in address.tests.
 import test_tabs { BrowserTab, css, open_blank_tab, open_tab }
-import ./page_helpers {
-  answers, browser_with_work, hint_on, letters_on, lying, messages, pick, sample_link, share,
-  text_of, write, write_on,
-}
+import ./page_helpers { answers, browser_with_work, hint_on, letters_on, lying, messages, pick, sample_link, selected_number, share, text_of, write, write_on }
 import ./shape { faces }
 
 with test_tabs
@@ -81,8 +78,6 @@ test "if the browser won't copy, a message gives the whole link, and it fits a p
 }
 
 fn open_elsewhere(link: Str) -> BrowserTab { open_tab(link, browser: "second") }
-
-fn selected_number(tab: BrowserTab) -> Text { text_of(tab, "#clue .pentagon") }
 
 // People keep links, so this one has to go on working if the format changes.
 test "a link brings up its words and hints, and moves from there are saved" {

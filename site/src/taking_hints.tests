@@ -1,6 +1,6 @@
 // Hints, as a player sees them. Faces count from 0 here, and from 1 on the page.
 import test_tabs { css, open_tab }
-import ./page_helpers { hint_on, letters_on, messages, text_of, write, write_on }
+import ./page_helpers { hint_on, letters_on, messages, pick, text_of, write, write_on }
 
 with test_tabs
 
@@ -83,7 +83,7 @@ test "a hint that isn't the hidden ball's outlasts an erasure and a reload, and 
   write_on(tab, 7, "heron")
   hint_on(tab, 1)
   expect text_of(tab, "li .word") == "GUILE | HALAL | HERON" and letters_on(other, 1) == "UILEG"
-  other.press_in(css("li:nth-child(8) button"), "enter")
+  pick(other, 7)
   other.click("Erase")
   tab.reload()
   expect text_of(tab, "li .word") == "GUILE" and letters_on(tab, 6) == "LALA."
