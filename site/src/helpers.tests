@@ -1,10 +1,10 @@
-import ./ball { ring_at }
+import ./ball { Letters, ring_at }
 import ./game { Game }
 import ./hint { with_hint }
 import ./layout { layouts_for }
 import ./puzzle { Puzzle, PuzzleId }
 import ./ring { Reading, first_way }
-import ./shape { Face }
+import ./shape { Face, edges_of }
 import ./words { listed_words, spell, word }
 
 // Gentle ball 1. Its first three faces start as ..IC., .CA.. and ...OR, by side.
@@ -12,12 +12,14 @@ pub fn first_game() -> Game { Game(Puzzle(PuzzleId {})) }
 
 pub fn tricky_game(number: Int) -> Game { Game(Puzzle(PuzzleId { level: :tricky, number })) }
 
-pub fn clueless_game() -> Game { Game(Puzzle(PuzzleId { level: :clueless })) }
+pub fn clueless_game(number: Int) -> Game { Game(Puzzle(PuzzleId { level: :clueless, number })) }
 
-// A dot is a blank side.
-pub fn shown(game: Game, face: Face) -> Text {
-  game.ring(face).map(side => side.map(letter => spell([letter])) else ".").join("")
+// The face's letters by side, with a dot for a blank.
+pub fn text_on(letters: Letters, face: Face) -> Text {
+  edges_of(face).map(edge => letters[edge].map(letter => spell([letter])) else ".").join("")
 }
+
+pub fn shown(game: Game, face: Face) -> Text { text_on(game.letters, face) }
 
 // Writes the word in the first way that fits.
 pub fn after_writing(game: Game, face: Face, text: Str) -> Game {

@@ -1,6 +1,8 @@
 import ./board { Board }
 import ./draft { Draft }
-import ./helpers { Move, after_move, after_writing, first_game, shown, solved_on }
+import ./helpers {
+  Move, after_move, after_writing, first_game, shown, solved_on, text_on, tricky_game,
+}
 import ./puzzle { Puzzle, PuzzleId }
 import ./shelf { Shelf }
 import ./words { listed_words, spell }
@@ -15,17 +17,13 @@ test "a hint corrects a wrong letter first, and drops the word that had it" {
 test "a face that's right has no hint to give" { expect with_hint(solved_on([0]), 0) is none }
 
 test "only the revealed letter is shown as a hint, however many words turn" {
-  fresh = Game(Puzzle(PuzzleId { level: :tricky }))
-  game = after_writing(after_writing(fresh, 1, "camel"), 6, "hotel")
+  game = after_writing(after_writing(tricky_game(1), 1, "camel"), 6, "hotel")
   board = Board(with_hint(game, 1) else panic("there's a hint"))
   expect board.origins.count(origin => origin == :revealed) == 1
   expect board.origins[9] == :revealed and board.letters[9] == 'C'
 }
 
 // What follows is a plain model of a hint, which works on text.
-fn text_on(letters: Letters, face: Face) -> Text {
-  spell(edges_of(face).filter_map(edge => letters[edge]))
-}
 
 // Each face's word and how it lies, or "" if it has none.
 fn words_of(game: Game) -> List<Text> {

@@ -25,7 +25,7 @@ test "a ball with all twelve words comes back" {
 test "a hint that isn't the hidden ball's comes back" {
   var hints = no_letters
   hints[10] = 'L'
-  game = Game(clueless_game().puzzle, hints)
+  game = Game(clueless_game(1).puzzle, hints)
   expect game.puzzle.hidden.letters[10] == 'D'
   expect game_from(progress_of(game), game.puzzle) == game
 }

@@ -64,7 +64,7 @@ test "a hint that isn't the hidden ball's comes back, and an older page can't mi
   var shelf = Shelf {}, hints = no_letters
   hints[10] = 'L'
   hints[29] = 'C'
-  game = Game(clueless_game().puzzle, hints)
+  game = Game(clueless_game(1).puzzle, hints)
   shelf.put(game)
   expect json.decode<Shelf>(json.encode(shelf)).resume(game.puzzle) == game
   expect shelf.games[0].revealed_edges == [29]
