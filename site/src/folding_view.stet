@@ -9,7 +9,7 @@ import ./picture { Picture, face_under }
 import ./play
 import ./scene { camera_showing }
 
-const radians_per_pixel = 0.008
+pub const radians_per_pixel = 0.008
 const radians_per_key = 0.35
 const spin_radians_per_second = 0.45
 const coast_milliseconds = 220.0

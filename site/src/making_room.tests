@@ -1,6 +1,8 @@
 // Making room, as a player sees it. Faces count from 0 here, and from 1 on the page.
 import test_tabs { BrowserTab, css, open_tab }
-import ./page_helpers { hint_on, letters_on, lying, messages, pick, selected_number, text_of, write, write_on }
+import ./page_helpers {
+  hint_on, letters_on, lying, messages, pick, selected_number, text_of, write, write_on,
+}
 import ./shape { Face }
 
 with test_tabs

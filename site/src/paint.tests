@@ -2,10 +2,10 @@
 import test_tabs { BrowserTab, TestColor, open_tab, wait }
 import ./camera { seated }
 import ./net { folds_for }
+import ./onlooker { Onlooker }
 import ./page_helpers {
-  Drawing, answers, drawing_of, flat_view, hint_on, open_large, pick, share, write, write_on,
+  Drawing, answers, drawing_of, flat_view, hint_on, open_large, share, write, write_on,
 }
-import ./scene { camera_showing }
 import ./shape { faces, sides }
 
 with test_tabs
@@ -118,19 +118,16 @@ test "the arrow has a dot at the word's first letter, and a gap after its last" 
   expect sides.filter(side => not is_inked(drawing, 0, F64(side) + 0.5, 0.235)) == [gap]
 }
 
-// Writes Gentle 1's first seven answers and picks the face, following the camera as it goes.
+// Writes Gentle 1's first seven answers and picks the face.
 fn bowl_showing(face: Face) -> Drawing {
-  tab = open_large()
-  var camera = camera_showing(0, net.flat, seated)
+  var onlooker = Onlooker(open_large())
   for at in 1..=7 {
-    write(tab, answers[at - 1])
-    camera = camera_showing(at, folds_for(faces[..at]), camera)
+    write(onlooker.tab, answers[at - 1])
+    onlooker.follow(faces[..at], at)
   }
 
-  pick(tab, face)
-  wait(100ms)
-  folds = folds_for(faces[..7])
-  drawing_of(tab, "folding", folds, camera_showing(face, folds, camera))
+  onlooker.pick(face)
+  onlooker.look()
 }
 
 test "the numbers of steeply tilted faces are in full ink" {

@@ -1,7 +1,10 @@
 // Sharing progress, as a player sees it. Faces count from 0 here, and from 1 on the page.
 // Links that can't be read are in address.tests.
 import test_tabs { BrowserTab, css, open_blank_tab, open_tab }
-import ./page_helpers { answers, browser_with_work, hint_on, letters_on, lying, messages, pick, sample_link, selected_number, share, text_of, write, write_on }
+import ./page_helpers {
+  answers, browser_with_work, hint_on, letters_on, lying, messages, pick, sample_link,
+  selected_number, share, text_of, write, write_on,
+}
 import ./shape { faces }
 
 with test_tabs
