@@ -1,5 +1,5 @@
 #!/usr/bin/env python3
-"""Runs test/two_tabs.py's cases on Tricky 677 by the clock, with no tab held.
+"""Runs the cases in test/support/slowest_ball.py by the clock, with no tab held.
 
 That only makes sense where the ball takes over a second to open, so it isn't in the gate.
 """
@@ -9,8 +9,8 @@ import sys
 import time
 
 sys.path.insert(0, str(pathlib.Path(__file__).parent.parent / "test"))
-from chromium import run_cases
-from two_tabs import SLOWEST_BALL
+from support.chromium import run_cases
+from support.slowest_ball import SLOWEST_BALL
 
 
 def gap_of(seconds):

@@ -1,7 +1,7 @@
 #!/usr/bin/env python3
 """However a tab opens a ball, and whatever is pressed as it does, another tab's work is kept."""
-from chromium import eventually, expect, run_cases
-from two_tabs import GENTLE_1, clicking, expect_kept, loading, settle
+from support.chromium import expect, run_cases
+from support.opening import GENTLE_1, clicking, expect_kept, loading, settle
 
 # What opens Gentle 1, and then what an impatient player clicks before it has opened.
 OPENINGS = [

@@ -2,7 +2,7 @@
 """The browser's graphics restart, which wipes every canvas."""
 import time
 
-from chromium import ANSWERS, Browser, eventually, expect, run_cases
+from support.chromium import ANSWERS, Browser, eventually, expect, run_cases
 
 # These have Chromium keep canvases on a GPU, which is drawn in software.
 GPU = ["--enable-gpu", "--use-angle=swiftshader", "--enable-unsafe-swiftshader",

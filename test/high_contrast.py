@@ -2,7 +2,7 @@
 """The page in a high-contrast theme, which forces its own colors on most things."""
 import collections
 
-from chromium import ANSWERS, eventually, expect, run_cases
+from support.chromium import ANSWERS, eventually, expect, row_of, run_cases
 
 SELECTED_ROW = "li [aria-current=true]"
 
@@ -81,7 +81,7 @@ def all_text_is_legible(browser, theme):
     # The rules then fit without scrolling.
     tab.call("Emulation.setDeviceMetricsOverride", width=1280, height=1200, deviceScaleFactor=1, mobile=False)
     contrasts = []
-    for selector in ["[aria-pressed=true]", "li:nth-child(3) button", SELECTED_ROW]:
+    for selector in ["[aria-pressed=true]", row_of(3), SELECTED_ROW]:
         box = tab.run(f"document.querySelector({selector!r}).getBoundingClientRect().toJSON()")
         tab.call("Input.dispatchMouseEvent", type="mouseMoved", x=box["x"] + 9, y=box["y"] + 9)
         contrasts += contrasts_in(tab, selector)

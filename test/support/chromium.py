@@ -25,6 +25,10 @@ PATIENCE = 60
 ANSWERS = "SPICE SCARF PROOF CRIME MAGIC NIECE TREAD ORDER CORAL AISLE".split()
 
 
+def row_of(face):
+    return f"li:nth-child({face}) button"
+
+
 def expect(seen, wanted):
     assert seen == wanted, f"expected {wanted!r}, but saw {seen!r}"
 
@@ -207,7 +211,7 @@ class Tab:
         self.start_click(self.place_of(label)).result(PATIENCE)
 
     def pick(self, face):
-        self.run(f"document.querySelector('li:nth-child({face}) button').click()")
+        self.run(f"document.querySelector({row_of(face)!r}).click()")
 
     def type(self, letters):
         self.run("document.querySelector('#word').focus()")
@@ -223,7 +227,7 @@ class Tab:
 
     def letters_on(self, face):
         """The face's letters as the list gives them, with a dot for a blank."""
-        said = self.run(f"document.querySelector('li:nth-child({face}) button').ariaDescription")
+        said = self.run(f"document.querySelector({row_of(face)!r}).ariaDescription")
         return said.removeprefix("Around it: ").replace("blank", ".").replace(", ", "")
 
     def wait_for_frames(self):
