@@ -1,7 +1,8 @@
 // Which ball an address opens, and what becomes of one whose ball or progress is garbled.
 import test_tabs { css, open_tab }
 import ./page_helpers {
-  ball_shown, browser_with_work, lying, messages, sample_link, share, text_of, write, write_on,
+  ball_shown, browser_behind_its_link, browser_with_work, lying, messages, sample_link, text_of,
+  write,
 }
 import ./shape { faces }
 
@@ -39,6 +40,17 @@ test "other things in the address don't make a link garbled" {
   tab = open_tab("/?from=mail")
   expect ball_shown(tab) == "Gentle | Ball 1" and messages(tab) == []
   tab.visit("/?level=tricky&ball=7&from=mail")
+  expect ball_shown(tab) == "Tricky | Ball 7" and messages(tab) == []
+}
+
+test "a ball's number may have zeros in front, and the first of two levels or balls counts" {
+  tab = open_tab(
+    each(
+      "/?level=tricky&ball=007",
+      "/?level=tricky&ball=7&ball=8",
+      "/?level=tricky&level=gentle&ball=7",
+    )
+  )
   expect ball_shown(tab) == "Tricky | Ball 7" and messages(tab) == []
 }
 
@@ -89,11 +101,7 @@ test "whatever its level and ball, a link opens the ball that it names or says t
 
 test "a link whose ball is garbled has its progress ignored, even on the ball that it came from" {
   set_time_limit(120s)
-  tab = open_tab("/?level=tricky&ball=2")
-  write_on(tab, 0, "canal")
-  write_on(tab, 1, "coast")
-  link = share(tab)
-  tab.click("Undo")
+  (tab, link) = browser_behind_its_link()
   saved = tab.stored(:local, "shelf")
   tab.visit(link.replace("ball=2", "ball=2x"))
   expect messages(tab) == ["The link's ball couldn't be read, so this is Tricky ball 2."]
@@ -125,4 +133,12 @@ test "a link whose progress is cut short leaves the browser's own game" {
   tab.visit(sample_link[..sample_link.size - 3])
   expect messages(tab) == [unreadable] and tab.count(css("dialog")) == 0
   expect (lying(tab, faces), tab.stored(:local, "shelf")) == before
+}
+
+test "progress with a full stop at its end isn't read, and leaves the address" {
+  set_time_limit(120s)
+  (tab, link) = browser_behind_its_link()
+  tab.visit("{link}.")
+  expect text_of(tab, "li .word") == "CANAL" and tab.count(css("dialog")) == 0
+  expect messages(tab) == [unreadable] and tab.address() == "/?level=tricky&ball=2"
 }

@@ -82,6 +82,18 @@ test "a half-typed word doesn't follow the player to another face" {
   expect text_of(tab, "#clue") == "12 Poke fun at" and tab.value("Word") == ""
 }
 
+test "Down changes face only from the field, and goes from the last face to the first" {
+  tab = open_tab("/")
+  tab.click("Hint")
+  expect tab.is_focused("Hint")
+  tab.press("down")
+  expect selected_number(tab) == "1"
+  tab.click(row_of(11))
+  expect selected_number(tab) == "12"
+  tab.press_in("Word", "down")
+  expect selected_number(tab) == "1"
+}
+
 test "typing starts a word, wherever the focus is" {
   tab = open_tab("/")
   tab.press("s")

@@ -1,5 +1,5 @@
 import test_tabs { css, open_tab }
-import ./page_helpers { answers, flat_view, text_of, write }
+import ./page_helpers { answers, flat_view, text_of, write, write_on }
 
 with test_tabs
 
@@ -22,6 +22,15 @@ test "a ball is played until it closes, and is shared" {
   tab.click("Make another")
   expect text_of(tab, "#ball-number") == "Ball 2" and tab.is_visible("Word")
   expect tab.name_of(css("#folding")) == "The ball, with 0 of its 11 hinges folded"
+}
+
+test "the last ball offers a challenge, and no other ball" {
+  set_time_limit(120s)
+  tab = open_tab("/?level=gentle&ball=9999")
+  words = ["RULER", "LARGE", "GRATE", "CLEAR", "SPELL", "PAUSE", "PEARL", "CHEER", "HEART", "SPACE"]
+  for face, word in words { write_on(tab, face, word) }
+  expect text_of(tab, ".finale p") == "Gentle ball 9999, closed with no hints."
+  expect text_of(tab, ".finale button") == "Challenge a friend"
 }
 
 test "hints can close the ball, and are still counted after a reload" {

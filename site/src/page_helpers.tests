@@ -64,6 +64,16 @@ pub fn share(tab: BrowserTab) -> Text {
   (tab.copied() else "").strip_prefix("https://page.test") else panic("just a link is copied")
 }
 
+// This has CANAL on Tricky 2, and comes with a link that has COAST as well.
+pub fn browser_behind_its_link() -> (BrowserTab, Text) {
+  tab = open_tab("/?level=tricky&ball=2")
+  write_on(tab, 0, "canal")
+  write_on(tab, 1, "coast")
+  link = share(tab)
+  tab.click("Undo")
+  (tab, link)
+}
+
 // Each toast's text, without its Dismiss button, in alphabetical order.
 pub fn messages(tab: BrowserTab) -> List<Text> {
   tab.texts(css("[data-kind]")).map(text => text.replace(" ×", "")).sorted()

@@ -3,7 +3,7 @@
 import json
 import test_tabs { BrowserTab, open_blank_tab, open_tab }
 import ./helpers { hidden_reading }
-import ./page_helpers { letters_on, row_of, selected_number, text_of, write }
+import ./page_helpers { answers, letters_on, row_of, selected_number, text_of, write, write_on }
 import ./shelf { SavedGame }
 
 with test_tabs
@@ -76,6 +76,19 @@ test "two tabs can play one ball, and neither undoes the other's words" {
   second.press_in("Word", "down")
   write(second, "scarf")
   expect text_of(first, "li .word") == "SPICE | SCARF" and first.is_disabled("Undo")
+}
+
+test "typed letters come back with the field, if another tab closes the ball and starts it over" {
+  set_time_limit(120s)
+  first = open_tab("/")
+  first.type("Word", "slice")
+  second = open_tab("/")
+  for face in [0, 1, 3, 4, 5, 6, 7, 8, 9] { write_on(second, face, answers[face]) }
+  expect not first.is_visible("Word")
+  second.click("Start over")
+  second.click("Erase them")
+  expect first.value("Word") == "SLICE" and second.value("Word") == ""
+  expect text_of(first, "#advice") == "SLICE fits. Press Enter to write it."
 }
 
 // A tab that's frozen, or in the back/forward cache, doesn't hear what other tabs save.

@@ -2,8 +2,8 @@
 // Links that can't be read are in address.tests.
 import test_tabs { BrowserTab, css, open_blank_tab, open_tab }
 import ./page_helpers {
-  answers, browser_with_work, hint_on, letters_on, lying, messages, pick, sample_link,
-  selected_number, share, text_of, write, write_on,
+  answers, browser_behind_its_link, browser_with_work, hint_on, letters_on, lying, messages, pick,
+  sample_link, selected_number, share, text_of, write, write_on,
 }
 import ./shape { faces }
 
@@ -184,6 +184,17 @@ test "a link that's accepted replaces that ball's game in every tab, and no othe
   expect text_of(earlier, "li .word") == "CANAL | COAST" and earlier.is_disabled("Undo")
   tab.visit("/?level=gentle&ball=1")
   expect text_of(tab, "li .word") == "SPICE"
+}
+
+test "the page asks even if a link only adds a word, and shows the browser's game meanwhile" {
+  set_time_limit(120s)
+  (tab, link) = browser_behind_its_link()
+  tab.visit(link)
+  expect tab.has_text(css("dialog"), "Replace your progress on this ball?")
+  expect letters_on(tab, 0) == "CANAL"
+  tab.click("Use the link's")
+  expect lying(tab, [0, 1]) == ["ANACL", "ASTCO"]
+  expect selected_number(tab) == "3" and tab.is_disabled("Undo")
 }
 
 test "a yes doesn't erase work that another tab saved unseen while the page was asking" {

@@ -17,6 +17,13 @@ test "hints replace a wrong word, one letter at a time, until the face is right"
   expect tab.is_disabled("Hint") and tab.is_disabled("Erase")
 }
 
+test "a hint clears the field, so that typed letters don't cover it" {
+  tab = open_tab("/")
+  tab.type("Word", "twi")
+  tab.click("Hint")
+  expect tab.value("Word") == "" and letters_on(tab, 0) == "S.IC." and messages(tab) == []
+}
+
 test "a hint turns a clue's answer that lies the wrong way round" {
   tab = open_tab("/?level=tricky&ball=2")
   write_on(tab, 0, "canal")
