@@ -3,7 +3,7 @@ import icons { Icon }
 import widgets/dialog
 import ./play
 import ./puzzle { BallNumber, Level, PuzzleId }
-import ./sharing { copy_link }
+import ./sharing { share_progress }
 
 pub view BallPicker() {
   live id = play.game.puzzle.id
@@ -64,10 +64,6 @@ view StepButton(label: Str, to: PuzzleId?, children: view()) {
 
 fn describe(level: Level) -> Text {
   "{level.starting_letters} starting letters, and {if level.has_clues { "clues" } else { "no clues" }}"
-}
-
-fn share_progress() {
-  await copy_link(play.link_to_progress(), "A link to your progress has been copied.")
 }
 
 fn ask_to_start_over() {

@@ -1,5 +1,6 @@
 // What the player sees once the ball is closed.
 import icons { Icon }
+import ./address { link_to }
 import ./paint { finished_hues }
 import ./play
 import ./shape { face_count }
@@ -31,7 +32,7 @@ fn summary() -> Text {
 
 fn challenge() {
   await copy_link(
-    play.link_to(play.game.puzzle.id),
+    link_to(play.game.puzzle.id),
     "A link to this ball has been copied.",
     preface: "Twelve Words Make a Ball. {summary()}: ",
   )

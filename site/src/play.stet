@@ -1,15 +1,13 @@
 // The game that's being played, and what the player can do to it.
-import router
 import extra/undo
-import widgets/dialog
 import widgets/toasts
+import ./address
 import ./advice { about_erased, about_making_room, about_turned }
 import ./blame { blocked_by }
 import ./board { Board }
 import ./draft { Draft, turned_word }
 import ./game { Game, Written }
 import ./hint { has_hint, is_turned, with_hint }
-import ./progress { game_from, progress_of }
 import ./puzzle { Puzzle, PuzzleId }
 import ./saving { shared_shelf }
 import ./shape { Face, faces }
@@ -17,7 +15,7 @@ import ./verdict { verdict_on }
 
 live shelf = shared_shelf(on.outside_change: follow_other_tab(), on.refuse: refuse_move())
 
-pub var game = @shelf.resume(Puzzle(linked_puzzle() else @shelf.last_played))
+pub var game = @shelf.resume(Puzzle(address.linked_ball() else @shelf.last_played))
 pub var selected = first_unfinished(@game)
 pub var draft = Draft {}
 
@@ -29,6 +27,9 @@ pub var selection_count = 0
 data Move { face: Face, before: Written }
 
 var history = undo.History<Move>.new()
+
+// While this is true, another tab may have saved a later game than this one.
+pub live is_behind = @shelf.is_behind
 
 pub live board = Board(@game)
 pub live is_closed = @board.is_closed()
@@ -57,63 +58,6 @@ pub live can_turn = if @verdict is :ready(layouts) {
   turned_word(@game, @selected) is not none
 }
 
-pub fn link_to(id: PuzzleId) -> Href { "?level={id.level.name}&ball={id.number}" }
-
-pub fn link_to_progress() -> Href {
-  id = @game.puzzle.id
-  "?level={id.level.name}&ball={id.number}&p={progress_of(@game)}"
-}
-
-fn linked_puzzle() -> PuzzleId? {
-  PuzzleId.parse(try router.query("level"), try router.query("ball"))
-}
-
-// What has been dealt with then leaves the address, so that a reload doesn't complain of a link
-// again, or offer its progress over later moves.
-task follow_link {
-  has_ball = router.query("level") is not none or router.query("ball") is not none
-  if has_ball and linked_puzzle() is none {
-    toasts.show(
-      "The link's ball couldn't be read, so this is {@game.puzzle.id.title()}.",
-      kind: :warning,
-    )
-  } else {
-    await take_progress(router.query("p") else return)
-  }
-
-  router.replace(link_to(@game.puzzle.id))
-}
-
-fn take_progress(text: Str) {
-  if game_from(text, @game.puzzle) is some(shared) {
-    await catch_up_on(shared.puzzle.id)
-    if await may_replace_with(shared) and change_to(shared) { begin() }
-  } else {
-    toasts.show("The progress in this link couldn't be read.", kind: :warning)
-  }
-}
-
-// Waits until the game is the latest that any tab has saved for this ball. It comes back to the
-// ball if a click has left it meanwhile.
-fn catch_up_on(id: PuzzleId) {
-  while @shelf.is_behind or @game.puzzle.id != id {
-    open(id)
-    await until not @shelf.is_behind
-  }
-}
-
-// Opening a link never costs the player their own work, unless they agree to that.
-fn may_replace_with(shared: Game) -> Bool {
-  if not @game.is_begun() or @game == shared { return true }
-  await dialog.confirm(
-    "Replace your progress on this ball?",
-    detail: "The link has different words or hints. If you use them, yours will be erased.",
-    accept: "Use the link's",
-    decline: "Keep mine",
-    is_destructive: true,
-  )
-}
-
 fn first_unfinished(resumed: Game) -> Face {
   faces.first_where(face => resumed.status(face) is not :finished(_)) else 0
 }
@@ -122,11 +66,14 @@ pub fn open(id: PuzzleId) {
   if id == @game.puzzle.id { return }
   @game = @shelf.open(id)
   begin()
-  router.replace(link_to(id))
+  address.point_at(id)
 }
 
-pub fn start_over() {
-  if change_to(Game(@game.puzzle)) { begin() }
+pub fn start_over() { start_from(Game(@game.puzzle)) }
+
+// Puts another game of this ball in place of the player's, with nothing to undo.
+pub fn start_from(take next: Game) {
+  if change_to(next) { begin() }
 }
 
 fn begin() {
