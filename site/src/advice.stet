@@ -3,12 +3,13 @@
 import ./blame { blocked_by, remedies }
 import ./board { Board }
 import ./draft { Draft }
-import ./game { Game }
+import ./game { Game, Written }
+import ./hint { is_turned }
 import ./layout { turned_faces }
 import ./ring { count_fitting }
-import ./shape { Face, number_of, side_count }
+import ./shape { Face, faces, number_of, side_count }
 import ./verdict { Verdict }
-import ./words { Word, listed_words, spell }
+import ./words { listed_words, spell }
 
 pub data Advice { text: Text, is_warning: Bool = false }
 
@@ -69,14 +70,27 @@ pub fn about_making_room(game: Game, face: Face, layout: Game) -> Text? {
   "{in_a_row(turned, "and")} {was_or_were(turned.size)} turned to make room."
 }
 
-pub fn about_turned(turned: [Word]) -> Text {
-  names = in_a_row(turned.map(word => spell(word)), "and")
-  "{names} {was_or_were(turned.size)} turned to fit the hint."
+// One message has the words that a hint turned, and a warning has those that it erased.
+pub fn about_hint(before: Written, after: Written) -> List<Advice> {
+  turned = words_on(faces.filter(face => is_turned(face, before, after)), before)
+  erased = words_on(faces.filter(face => after[face] is none), before)
+  var messages = List<Advice>()
+  if not turned.is_empty() {
+    messages.push(Advice {
+      text: "{in_a_row(turned, "and")} {was_or_were(turned.size)} turned to fit the hint.",
+    })
+  }
+
+  if not erased.is_empty() {
+    names = in_a_row(erased, "and")
+    messages.push(warning("{names} clashed with the hint, and {was_or_were(erased.size)} erased."))
+  }
+
+  messages
 }
 
-pub fn about_erased(erased: [Word]) -> Text {
-  names = in_a_row(erased.map(word => spell(word)), "and")
-  "{names} clashed with the hint, and {was_or_were(erased.size)} erased."
+fn words_on(chosen: [Face], written: Written) -> List<Text> {
+  chosen.filter_map(face => written[face].map(own => spell(own.word)))
 }
 
 fn was_or_were(count: Int) -> Str {

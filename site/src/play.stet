@@ -2,12 +2,12 @@
 import extra/undo
 import widgets/toasts
 import ./address
-import ./advice { about_erased, about_making_room, about_turned }
+import ./advice { about_hint, about_making_room }
 import ./blame { blocked_by }
 import ./board { Board }
 import ./draft { Draft, turned_word }
 import ./game { Game, Written }
-import ./hint { has_hint, is_turned, with_hint }
+import ./hint { has_hint, with_hint }
 import ./puzzle { Puzzle, PuzzleId }
 import ./saving { shared_shelf }
 import ./shape { Face, faces }
@@ -131,16 +131,12 @@ pub fn take_back() {
 // The words from before a hint may clash with it, so Undo doesn't go back past one.
 pub fn take_hint() {
   hinted = with_hint(@game, @selected) else return
-  before = copy @game.written
+  messages = about_hint(@game.written, hinted.written)
   if not change_to(hinted) { return }
   @history.clear()
-  turned = faces.filter(face => is_turned(face, before, @game.written))
-  if not turned.is_empty() {
-    toasts.show(about_turned(turned.filter_map(face => before[face]?.word)))
+  for message in messages {
+    toasts.show(message.text, kind: if message.is_warning { :warning } else { :info })
   }
-
-  erased = faces.filter(face => @game.written[face] is none).filter_map(face => before[face]?.word)
-  if not erased.is_empty() { toasts.show(about_erased(erased), kind: :warning) }
 }
 
 fn make_move(take next: Game) -> ignorable Bool {
