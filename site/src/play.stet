@@ -13,7 +13,7 @@ import ./saving { shared_shelf }
 import ./shape { Face, faces }
 import ./verdict { verdict_on }
 
-live shelf = shared_shelf(on.outside_change: follow_other_tab(), on.refuse: refuse_move())
+live shelf = shared_shelf(on.refresh: follow_shelf(), on.refuse: refuse_move())
 
 pub var game = @shelf.resume(Puzzle(address.linked_ball() else @shelf.last_played))
 pub var selected = first_unfinished(@game)
@@ -82,7 +82,8 @@ fn begin() {
   select(first_unfinished(@game))
 }
 
-fn follow_other_tab() {
+// Takes up the shelf's game if it differs. Undo is cleared, or it would erase another tab's work.
+fn follow_shelf() {
   latest = @shelf.resume(@game.puzzle)
   if latest == @game { return }
   @history.clear()
@@ -146,8 +147,7 @@ fn make_move(take next: Game) -> ignorable Bool {
   true
 }
 
-// A tab that has been frozen doesn't hear other tabs. If it has missed a change to this ball, it
-// catches up in place of making the move, and this returns false.
+// Every move and hint is saved here. Returns false, and doesn't make it, if the shelf refuses it.
 fn change_to(take next: Game) -> Bool {
   if not @shelf.save_move(@game, next) { return false }
   @game = next
@@ -155,7 +155,9 @@ fn change_to(take next: Game) -> Bool {
   true
 }
 
+// The shelf calls this if a move was made on a game that another tab had already changed, as when
+// this one has been frozen. That's during `change_to`, or later for a move that had to wait.
 fn refuse_move() {
-  follow_other_tab()
+  follow_shelf()
   toasts.show("Another tab had changed this ball. It's up to date now, so try again.")
 }

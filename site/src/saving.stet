@@ -12,9 +12,10 @@ import ./shelf { Change, Shelf }
 // other turns are to spare.
 const turns_to_catch_up = 4
 
+// `on.refresh` says that `resume` may now give a different game, though often it won't.
 // `on.refuse` says that another tab had changed a ball first, so that a move on it wasn't saved.
-pub helper shared_shelf(on.outside_change, on.refuse) {
-  live slot = storage.slot("shelf", Shelf {}, on.outside_change: on.outside_change())
+pub helper shared_shelf(on.refresh, on.refuse) {
+  live slot = storage.slot("shelf", Shelf {}, on.outside_change: on.refresh())
 
   // The page starts by opening a ball.
   pub var is_behind = true
@@ -57,6 +58,9 @@ pub helper shared_shelf(on.outside_change, on.refuse) {
     for _ in 0..turns_to_catch_up { await sleep(0s) }
     @is_behind = false
     if @waiting.is_empty() { @slot.read_again() } else { _ = save_waiting() }
-    on.outside_change()
+
+    // If the slot found a save that it had missed, it told of that before it made the waiting
+    // changes. The page then fell back to a game without them, and this brings them back.
+    on.refresh()
   }
 }

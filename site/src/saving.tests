@@ -3,7 +3,9 @@
 import json
 import test_tabs { BrowserTab, open_blank_tab, open_tab }
 import ./helpers { hidden_reading }
-import ./page_helpers { answers, letters_on, row_of, selected_number, text_of, write, write_on }
+import ./page_helpers {
+  answers, letters_on, messages, row_of, selected_number, text_of, write, write_on,
+}
 import ./shelf { SavedGame }
 
 with test_tabs
@@ -105,6 +107,15 @@ test "a tab that has been asleep doesn't erase the words that another wrote mean
   tab.press("enter")
   tab.reload()
   expect text_of(tab, "li .word") == "SPICE | SCARF | TEASE"
+}
+
+test "a tab that opens a ball catches up on a save that it never heard of" {
+  other = open_tab("/", browser: "other")
+  write(other, "spice")
+  tab = open_tab("/?level=gentle&ball=2")
+  tab.store(:local, "shelf", other.stored(:local, "shelf"), is_heard: false)
+  tab.click("Previous ball")
+  expect text_of(tab, "li .word") == "SPICE" and messages(tab) == []
 }
 
 fn saved_shelf(tab: BrowserTab) -> Shelf {

@@ -108,8 +108,11 @@ pub fn Shelf.apply(edit self, changes: [Change]) -> Bool {
 
   var is_saved = true
   for at, change in changes {
+    // The last two claims are about a list of just one change, so the proof has to know how things
+    // stand on each side of it. Before it, the shelf is untouched.
     invariant if at == 0 { is_saved and identical(self, old self) }
 
+    // After it, a move has been saved or refused. The prover follows an opening without help.
     invariant if at == 1 and changes[0] is :moved(seen, next) {
       is_saved == (old @resume(next.puzzle) == seen)
         and if is_saved { @resume(next.puzzle) == next }
