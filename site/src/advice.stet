@@ -3,8 +3,7 @@
 import ./blame { blocked_by, remedies }
 import ./board { Board }
 import ./draft { Draft }
-import ./game { Game, Written }
-import ./hint { is_turned }
+import ./game { Game, Written, is_turned }
 import ./layout { turned_faces }
 import ./ring { count_fitting }
 import ./shape { Face, faces, number_of, side_count }

@@ -36,6 +36,10 @@ pub spec fn is_in_a_word(written: Written, edge: Edge) -> Bool {
   any face: Face { written[face] is not none and edges_of(face).has(edge) }
 }
 
+pub fn is_turned(face: Face, before: Written, after: Written) -> Bool {
+  after[face] is not none and after[face] != before[face]
+}
+
 pub spec fn spells(letters: Letters, face: Face, reading: Reading) -> Bool {
   every position: Side {
     letters[edges_of(face)[reading.way.side_of(position)]] == reading.word[position]

@@ -1,5 +1,6 @@
 // Which closed ball a hint comes from.
 import ./ball { Letters, is_closed, is_part_of, ring_at }
+import ./counting { as_many_means_the_same }
 import ./game { Game, a_word_settles_its_face }
 import ./ring { first_way, fits }
 import ./shape { Face, edges_of, faces }
@@ -81,24 +82,5 @@ proof fn no_guide_beats_one_with_every_letter(game: Game, closed: Letters, best:
     if game.written[face] is some(reading) {
       a_word_settles_its_face(game.letters, best, face, reading)
     }
-  }
-}
-
-pub proof fn as_many_means_the_same(
-  counted: [Face],
-  narrow: fn(Face) -> Bool,
-  wide: fn(Face) -> Bool,
-) {
-  require every face in counted {
-    if narrow(face) { wide(face) }
-  }
-
-  claim counted.count(narrow) <= counted.count(wide)
-  claim if counted.count(narrow) == counted.count(wide) {
-    every face in counted { narrow(face) == wide(face) }
-  }
-
-  if counted.size > 0 {
-    as_many_means_the_same(counted[..counted.size - 1], narrow, wide)
   }
 }

@@ -1,8 +1,11 @@
 // A hint reveals one letter of a closed ball, its guide, and moves the words that are in its way.
 import ./ball { Letters, is_closed, is_part_of, ring_at, write_at }
-import ./game { Game, Written, a_word_settles_its_face, spells, words_that_agree_are_kept }
+import ./game {
+  Game, Written, a_word_settles_its_face, is_turned, spells, words_that_agree_are_kept,
+}
 import ./guide { guide_for }
-import ./ring { Reading, could_read_as, first_way, fits, reads_as }
+import ./laying { clashes, laid_as_in }
+import ./ring { reads_as }
 import ./shape { Edge, Face, Side, edges_of, faces }
 import ./words { listed_words }
 
@@ -114,10 +117,6 @@ spec fn is_in_the_way(
   }
 }
 
-pub fn is_turned(face: Face, before: Written, after: Written) -> Bool {
-  after[face] is not none and after[face] != before[face]
-}
-
 fn with_revealed(game: Game, revealed: Edge, guide: Letters) -> Game {
   proved require game.puzzle.guides.value.has(guide) and is_part_of(game.hints, guide)
   claim reveals(game, revealed, guide, result)
@@ -178,26 +177,4 @@ fn make_way(game: Game, revealed: Edge, guide: Letters) -> (Written, Letters) {
 
 spec fn is_settled(edge: Edge, revealed: Edge, before: Written, after: Written) -> Bool {
   edge == revealed or any face: Face { edges_of(face).has(edge) and is_turned(face, before, after) }
-}
-
-pub fn clashes(letters: Letters, face: Face, written: Reading?) -> Bool {
-  claim result
-    == (written is some(reading) and any position: Side {
-      letter = letters[edges_of(face)[reading.way.side_of(position)]]
-      letter is not none and letter != reading.word[position]
-    })
-
-  written is some(reading) and not fits(ring_at(letters, face), reading.word, reading.way)
-}
-
-// Returns the word as it lies in the guide, or none if it isn't good.
-pub fn laid_as_in(guide: Letters, face: Face, written: Reading?) -> Reading? {
-  claim (result is not none)
-    == (written is some(own) and could_read_as(ring_at(guide, face), own.word))
-  claim if result is some(turned) {
-    written?.word == turned.word and not clashes(guide, face, result)
-  }
-
-  reading = try written
-  Reading { ..reading, way: try first_way(ring_at(guide, face), reading.word) }
 }

@@ -1,9 +1,11 @@
 // Which layouts a typed word is offered, and in what order.
 import ./ball { Letters, is_part_of, ring_at }
+import ./counting { as_many_means_the_same }
 import ./draft { placed }
-import ./game { Game, a_word_settles_its_face, has_given, spells, words_that_agree_are_kept }
-import ./guide
-import ./hint { clashes, is_turned, laid_as_in }
+import ./game {
+  Game, a_word_settles_its_face, has_given, is_turned, spells, words_that_agree_are_kept,
+}
+import ./laying { clashes, laid_as_in }
 import ./lexicon { Lexicon, is_impossible }
 import ./ring { Reading, Way }
 import ./room { Piece, has_layout, is_layout, is_on, lies, more_letters_keep_a_piece, words_around }
@@ -217,12 +219,12 @@ proof fn more_letters_never_cost_less(fewer: Letters, more: Letters, game: Game,
     lexicon.more_letters_keep_a_ring_impossible(ring_at(fewer, other), ring_at(more, other))
   }
 
-  guide.as_many_means_the_same(
+  as_many_means_the_same(
     faces,
     other => is_impossible(ring_at(fewer, other)),
     other => is_impossible(ring_at(more, other)),
   )
-  guide.as_many_means_the_same(
+  as_many_means_the_same(
     faces,
     other => other != face and clashes(fewer, other, game.written[other]),
     other => other != face and clashes(more, other, game.written[other]),
