@@ -14,20 +14,21 @@ const radians_per_key = 0.35
 const spin_radians_per_second = 0.45
 const coast_milliseconds = 220.0
 
-var progress = flat
+// How far each hinge has folded, before its start and its end are eased.
+var steady_folds = flat
 var camera = seated
 var camera_goal = seated
 var is_spinning = false
 var pointers = gestures.Pointers.new()
 var flick = gestures.Flick.new()
 
-live folds = motion.eased(@progress)
+live folds = motion.eased(@steady_folds)
 live folds_goal = folds_for(play.board.finished_faces())
 
 fn wants_less_motion() -> Bool { Window.matches_media("(prefers-reduced-motion: reduce)") }
 
 task glide {
-  run while @progress != @folds_goal or @camera != @camera_goal or @is_spinning
+  run while @steady_folds != @folds_goal or @camera != @camera_goal or @is_spinning
 
   var last_frame = await Window.next_frame()
   loop {
@@ -41,7 +42,7 @@ task glide {
 
 fn advance(seconds: F64) {
   if wants_less_motion() {
-    (@progress, @camera, @is_spinning) = (@folds_goal, @camera_goal, false)
+    (@steady_folds, @camera, @is_spinning) = (@folds_goal, @camera_goal, false)
     return
   }
 
@@ -49,7 +50,7 @@ fn advance(seconds: F64) {
     @camera_goal = @camera_goal.moved(spin_radians_per_second * seconds, 0.0)
   }
 
-  @progress = motion.advance_folds(@progress, @folds_goal, seconds)
+  @steady_folds = motion.advance_folds(@steady_folds, @folds_goal, seconds)
   @camera = motion.advance_camera(@camera, @camera_goal, seconds)
 }
 
@@ -58,7 +59,7 @@ fn advance(seconds: F64) {
 task aim_camera {
   restart on play.selection_count, @folds_goal
 
-  is_changing_shape = @progress != @folds_goal
+  is_changing_shape = @steady_folds != @folds_goal
   @is_spinning = play.is_closed and is_changing_shape
   if @is_spinning {
     @camera_goal.tilt = admiring_tilt

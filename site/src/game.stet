@@ -47,7 +47,7 @@ pub spec fn spells(letters: Letters, face: Face, reading: Reading) -> Bool {
 }
 
 // Every change to a game goes through here, so a letter can't outlast the word that it came from.
-// A word that isn't listed, or that clashes with the letters before it, is left out.
+// A word that isn't listed, or that doesn't fit the letters before it, is left out.
 pub fn Game.new(
   take puzzle: Puzzle,
   hints: Letters = no_letters,

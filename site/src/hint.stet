@@ -4,7 +4,7 @@ import ./game {
   Game, Written, a_word_settles_its_face, is_turned, spells, words_that_agree_are_kept,
 }
 import ./guide { guide_for }
-import ./laying { clashes, laid_as_in }
+import ./laying { displaces, laid_as_in }
 import ./ring { reads_as }
 import ./shape { Edge, Face, Side, edges_of, faces }
 import ./words { listed_words }
@@ -148,7 +148,7 @@ fn make_way(game: Game, revealed: Edge, guide: Letters) -> (Written, Letters) {
 
   var letters = copy game.letters, written = copy game.written
   letters[revealed] = guide[revealed]
-  while faces.first_where(face => clashes(letters, face, written[face])) is some(face) {
+  while faces.first_where(face => displaces(letters, face, written[face])) is some(face) {
     invariant gives_way(game, revealed, guide, written)
     invariant every edge: Edge {
       letters[edge]
@@ -159,7 +159,7 @@ fn make_way(game: Game, revealed: Edge, guide: Letters) -> (Written, Letters) {
         }
     }
 
-    // A word that clashes hasn't been moved yet.
+    // A displaced word hasn't been moved yet.
     prove written[face] == game.written[face]
     prove is_in_the_way(face, game, revealed, guide, written)
     written[face] = laid_as_in(guide, face, written[face])

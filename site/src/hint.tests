@@ -4,6 +4,7 @@ import ./helpers {
   Move, after_move, after_writing, first_game, shown, solved_on, text_on, tricky_game,
 }
 import ./puzzle { Puzzle, PuzzleId }
+import ./ring { Reading }
 import ./shelf { Shelf }
 import ./words { listed_words, spell }
 
@@ -85,7 +86,7 @@ fn after_good_word(game: Game, face: Face, pick: u16, turns: u8) -> Game {
   guide = game.puzzle.guides.value[pick % game.puzzle.guides.value.size]
   :finished(good) = ring.status(ring_at(guide, face), listed_words) else panic("a guide is closed")
   way = Draft { letters: good.word, turns }.way_on(game, face) else return game
-  game.with_word(face, ring.Reading { ..good, way }) else panic("it fits")
+  game.with_word(face, Reading { ..good, way }) else panic("it fits")
 }
 
 test "every hint is the plain model's, and comes back from the shelf" (

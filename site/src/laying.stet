@@ -3,8 +3,8 @@ import ./ball { Letters, ring_at }
 import ./ring { Reading, could_read_as, first_way, fits }
 import ./shape { Face, Side, edges_of }
 
-// The word can't stay as it lies, since one of these letters differs from its own.
-pub fn clashes(letters: Letters, face: Face, written: Reading?) -> Bool {
+// One of these letters differs from the word's, so it can't stay as it lies. It may still turn.
+pub fn displaces(letters: Letters, face: Face, written: Reading?) -> Bool {
   claim result
     == (written is some(reading) and any position: Side {
       letter = letters[edges_of(face)[reading.way.side_of(position)]]
@@ -19,7 +19,7 @@ pub fn laid_as_in(letters: Letters, face: Face, written: Reading?) -> Reading? {
   claim (result is not none)
     == (written is some(own) and could_read_as(ring_at(letters, face), own.word))
   claim if result is some(turned) {
-    written?.word == turned.word and not clashes(letters, face, result)
+    written?.word == turned.word and not displaces(letters, face, result)
   }
 
   reading = try written

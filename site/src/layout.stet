@@ -5,7 +5,7 @@ import ./draft { placed }
 import ./game {
   Game, a_word_settles_its_face, has_given, is_turned, spells, words_that_agree_are_kept,
 }
-import ./laying { clashes, laid_as_in }
+import ./laying { displaces, laid_as_in }
 import ./lexicon { Lexicon, is_impossible }
 import ./ring { Reading, Way }
 import ./room { Piece, has_layout, is_layout, is_on, lies, more_letters_keep_a_piece, words_around }
@@ -19,7 +19,8 @@ const beyond_any_cost: Cost = (face_count + 1, 0)
 
 pub spec fn cost(letters: Letters, game: Game, face: Face) -> (Int, Int) {
   impossible = faces.count(other => is_impossible(ring_at(letters, other)))
-  (impossible, faces.count(other => other != face and clashes(letters, other, game.written[other])))
+  turned = faces.count(other => other != face and displaces(letters, other, game.written[other]))
+  (impossible, turned)
 }
 
 // The next game has the word on its face, and every other face has the word that it had. One whose
@@ -32,7 +33,7 @@ pub spec fn only_turns(game: Game, face: Face, word: Word, next: Game) -> Bool {
       other == face
         or (next.written[other]?.word == game.written[other]?.word
           and (next.written[other] != game.written[other])
-            == clashes(next.letters, other, game.written[other]))
+            == displaces(next.letters, other, game.written[other]))
     }
 }
 
@@ -206,7 +207,8 @@ fn cost_of(letters: Letters, game: Game, face: Face, edit lexicon: Lexicon) -> C
     if lexicon.rules_out(ring_at(letters, other)) { impossible += 1 }
   }
 
-  (impossible, faces.count(other => other != face and clashes(letters, other, game.written[other])))
+  turned = faces.count(other => other != face and displaces(letters, other, game.written[other]))
+  (impossible, turned)
 }
 
 proof fn more_letters_never_cost_less(fewer: Letters, more: Letters, game: Game, face: Face) {
@@ -226,8 +228,8 @@ proof fn more_letters_never_cost_less(fewer: Letters, more: Letters, game: Game,
   )
   as_many_means_the_same(
     faces,
-    other => other != face and clashes(fewer, other, game.written[other]),
-    other => other != face and clashes(more, other, game.written[other]),
+    other => other != face and displaces(fewer, other, game.written[other]),
+    other => other != face and displaces(more, other, game.written[other]),
   )
 }
 
@@ -252,8 +254,8 @@ fn turned_to(layout: Letters, game: Game, face: Face, reading: Reading) -> Game 
   proof words_that_agree_are_kept(next, written, layout)
   prove every other: Face {
     other == face
-      or clashes(next.letters, other, game.written[other])
-        == clashes(layout, other, game.written[other])
+      or displaces(next.letters, other, game.written[other])
+        == displaces(layout, other, game.written[other])
   } by {
     if next.written[other] is some(own) {
       a_word_settles_its_face(next.letters, layout, other, own)
@@ -265,7 +267,7 @@ fn turned_to(layout: Letters, game: Game, face: Face, reading: Reading) -> Game 
 
 spec fn is_laid(layout: Letters, face: Face, before: Reading?, after: Reading?) -> Bool {
   after?.word == before?.word
-    and (after != before) == clashes(layout, face, before)
+    and (after != before) == displaces(layout, face, before)
     and if after is some(reading) { spells(layout, face, reading) }
 }
 
@@ -274,7 +276,7 @@ fn lying_in(layout: Letters, face: Face, written: Reading?) -> Reading? {
   claim is_laid(layout, face, written, result)
 
   proof if written is some(own) { a_word_fills_its_face(layout, face, own.word) }
-  if clashes(layout, face, written) { laid_as_in(layout, face, written) } else { written }
+  if displaces(layout, face, written) { laid_as_in(layout, face, written) } else { written }
 }
 
 proof fn a_word_fills_its_face(letters: Letters, face: Face, word: Word) {

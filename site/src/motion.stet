@@ -21,7 +21,7 @@ pub fn advance_folds(folds: Folds, goal: Folds, seconds: F64) -> Folds {
   next
 }
 
-// A hinge's progress is steady, and this makes it start and stop gently.
+// A hinge folds at a steady rate, and this makes it start and stop gently.
 pub fn eased(folds: Folds) -> Folds {
   var result = folds
   for edit fold in result { fold = fold * fold * (3.0 - 2.0 * fold) }

@@ -129,7 +129,7 @@ pub fn take_back() {
   if change_to(@game.with_words(move.before)) { select(move.face) }
 }
 
-// The words from before a hint may clash with it, so Undo doesn't go back past one.
+// A hint may displace the words from before it, so Undo doesn't go back past one.
 pub fn take_hint() {
   hinted = with_hint(@game, @selected) else return
   messages = about_hint(@game.written, hinted.written)

@@ -14,6 +14,7 @@ pub type Verdict =
   // The games that writing the word could give, in the order that Turn comes to them.
   | ready(List<Game>)
   | unlisted
+  // The letters have no layout, however the written words are turned.
   | clashes(Obstacle)
 
 pub fn verdict_on(typed: Typed, game: Game, face: Face) -> Verdict {
