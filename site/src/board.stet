@@ -1,6 +1,6 @@
 // A board is all that the two views show, apart from where things are. They're given the same one,
 // and look up each bead's letter by its edge, so they can't disagree.
-import ./ball { Letters, ring_at }
+import ./ball { Letters, is_part_of, ring_at }
 import ./draft { Draft }
 import ./game { Game }
 import ./ring { Ring, Status, Way, could_read_as, reads_as }
@@ -56,7 +56,7 @@ pub fn Board.with_draft(game: Game, face: Face, draft: Draft) -> Board {
   }
 
   // Typing never hides or changes a starting letter, a hint or another face's word.
-  claim has_letters_of(rest, result.letters)
+  claim is_part_of(rest.letters, result.letters)
 
   // Each flag is true of the letters that are shown, including the typed ones.
   claim result.statuses == Board(rest).statuses
@@ -132,12 +132,6 @@ table is_same_flag(a: Status, b: Status) -> Bool {
   _            | _            => false
 }
 
-spec fn has_letters_of(game: Game, letters: Letters) -> Bool {
-  every edge: Edge {
-    game.letters[edge] is none or letters[edge] == game.letters[edge]
-  }
-}
-
 spec fn shows_typed(board: Board, rest: Game, face: Face, typed: [Letter], way: Way) -> Bool {
   all_are_shown = every position, letter in typed {
     edge = edges_of(face)[way.side_of(position)]
@@ -161,7 +155,7 @@ spec fn is_true_of(around: Ring, status: Status) -> Bool {
 }
 
 proof fn more_letters_keep_a_status_true(game: Game, letters: Letters, face: Face) {
-  require has_letters_of(game, letters)
+  require is_part_of(game.letters, letters)
   claim is_true_of(ring_at(letters, face), game.status(face))
 
   (fewer, more) = (game.ring(face), ring_at(letters, face))

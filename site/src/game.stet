@@ -1,8 +1,9 @@
 // A game is a puzzle, the words that the player has written, and the letters that hints revealed.
 import ./ball { Letters, is_part_of, no_letters, ring_at, write_at }
+import ./laying { a_word_settles_its_face, lies }
 import ./puzzle { Puzzle }
 import ./ring { Reading, Ring, Status, could_read_as, fits, reads_as }
-import ./shape { Edge, Face, Side, edge_count, edges_of, face_count }
+import ./shape { Edge, Face, edge_count, edges_of, face_count }
 import ./words { listed_words }
 
 pub type Written = [Reading?; 12]
@@ -21,7 +22,7 @@ pub type Game {
   // Every written word is listed, and no other word has spoiled any of its letters.
   claim every face: Face {
     if @written[face] is some(reading) {
-      listed_words.has(reading.word) and spells(@letters, face, reading)
+      listed_words.has(reading.word) and lies(@letters, face, reading.word, reading.way)
     }
   }
   // There's no stray letter: each one was given, or belongs to a written word.
@@ -38,12 +39,6 @@ pub spec fn is_in_a_word(written: Written, edge: Edge) -> Bool {
 
 pub fn is_turned(face: Face, before: Written, after: Written) -> Bool {
   after[face] is not none and after[face] != before[face]
-}
-
-pub spec fn spells(letters: Letters, face: Face, reading: Reading) -> Bool {
-  every position: Side {
-    letters[edges_of(face)[reading.way.side_of(position)]] == reading.word[position]
-  }
 }
 
 // Every change to a game goes through here, so a letter can't outlast the word that it came from.
@@ -227,14 +222,10 @@ pub proof fn replaying_gives_the_same_game(game: Game) {
 // A new game keeps all its words, if one set of letters has them all and the given letters too.
 pub proof fn words_that_agree_are_kept(game: Game, written: Written, letters: Letters) {
   require every face: Face { is_kept_if_playable(game, face, written[face]) }
-  require is_part_of(game.hints, letters)
-  require every edge in game.puzzle.starting_edges {
-    letters[edge] == game.puzzle.hidden.letters[edge]
-  }
-
+  require has_given(letters, game)
   require every face: Face {
     if written[face] is some(reading) {
-      listed_words.has(reading.word) and spells(letters, face, reading)
+      listed_words.has(reading.word) and lies(letters, face, reading.word, reading.way)
     }
   }
 
@@ -282,11 +273,4 @@ proof fn shared_words_give_shared_letters(fewer: Game, more: Game) {
       a_word_settles_its_face(fewer.letters, more.letters, face, reading)
     }
   }
-}
-
-pub proof fn a_word_settles_its_face(a: Letters, b: Letters, face: Face, reading: Reading) {
-  require spells(a, face, reading) and spells(b, face, reading)
-  claim every edge in edges_of(face) { a[edge] == b[edge] }
-
-  ring.reaches_every_side(reading.way)
 }

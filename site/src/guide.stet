@@ -1,7 +1,8 @@
 // Which closed ball a hint comes from.
 import ./ball { Letters, is_closed, is_part_of, ring_at }
 import ./counting { as_many_means_the_same }
-import ./game { Game, a_word_settles_its_face }
+import ./game { Game }
+import ./laying { a_word_settles_its_face }
 import ./ring { first_way, fits }
 import ./shape { Face, edges_of, faces }
 

@@ -1,10 +1,8 @@
 // A hint reveals one letter of a closed ball, its guide, and moves the words that are in its way.
 import ./ball { Letters, is_closed, is_part_of, ring_at, write_at }
-import ./game {
-  Game, Written, a_word_settles_its_face, is_turned, spells, words_that_agree_are_kept,
-}
+import ./game { Game, Written, is_turned, words_that_agree_are_kept }
 import ./guide { guide_for }
-import ./laying { displaces, laid_as_in }
+import ./laying { a_word_settles_its_face, displaces, laid_as_in, lies }
 import ./ring { reads_as }
 import ./shape { Edge, Face, Side, edges_of, faces }
 import ./words { listed_words }
@@ -130,7 +128,7 @@ fn with_revealed(game: Game, revealed: Edge, guide: Letters) -> Game {
   hinted
 }
 
-// Returns the words that are left, and letters that spell them all. A turned word has only the
+// Returns the words that are left, and letters among which they all lie. A turned word has only the
 // guide's letters, so no word is moved twice.
 fn make_way(game: Game, revealed: Edge, guide: Letters) -> (Written, Letters) {
   proved require every edge: Edge { guide[edge] is not none }
@@ -142,7 +140,7 @@ fn make_way(game: Game, revealed: Edge, guide: Letters) -> (Written, Letters) {
 
   claim every face: Face {
     if result.0[face] is some(reading) {
-      listed_words.has(reading.word) and spells(result.1, face, reading)
+      listed_words.has(reading.word) and lies(result.1, face, reading.word, reading.way)
     }
   }
 

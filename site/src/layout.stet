@@ -2,13 +2,11 @@
 import ./ball { Letters, is_part_of, ring_at }
 import ./counting { as_many_means_the_same }
 import ./draft { placed }
-import ./game {
-  Game, a_word_settles_its_face, has_given, is_turned, spells, words_that_agree_are_kept,
-}
-import ./laying { displaces, laid_as_in }
+import ./game { Game, has_given, is_turned, words_that_agree_are_kept }
+import ./laying { a_word_settles_its_face, displaces, is_on, laid_as_in, lies }
 import ./lexicon { Lexicon, is_impossible }
 import ./ring { Reading, Way }
-import ./room { Piece, has_layout, is_layout, is_on, lies, more_letters_keep_a_piece, words_around }
+import ./room { Piece, has_layout, is_layout, more_letters_keep_a_piece, words_around }
 import ./shape { Face, Side, edges_of, face_count, faces }
 import ./words { Word, listed_words }
 
@@ -235,7 +233,7 @@ proof fn more_letters_never_cost_less(fewer: Letters, more: Letters, game: Game,
 
 // Returns the game whose words lie as they do in the layout.
 fn turned_to(layout: Letters, game: Game, face: Face, reading: Reading) -> Game {
-  proved require listed_words.has(reading.word) and spells(layout, face, reading)
+  proved require listed_words.has(reading.word) and lies(layout, face, reading.word, reading.way)
   proved require is_layout(layout, game, face, reading.word)
   claim only_turns(game, face, reading.word, result) and result.written[face] == reading
   claim is_part_of(result.letters, layout)
@@ -268,7 +266,7 @@ fn turned_to(layout: Letters, game: Game, face: Face, reading: Reading) -> Game 
 spec fn is_laid(layout: Letters, face: Face, before: Reading?, after: Reading?) -> Bool {
   after?.word == before?.word
     and (after != before) == displaces(layout, face, before)
-    and if after is some(reading) { spells(layout, face, reading) }
+    and if after is some(reading) { lies(layout, face, reading.word, reading.way) }
 }
 
 fn lying_in(layout: Letters, face: Face, written: Reading?) -> Reading? {

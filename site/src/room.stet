@@ -3,6 +3,7 @@
 import ./ball { Letters, is_part_of, ring_at }
 import ./draft { Typed, distinct_ways, placed }
 import ./game { Game, differs_only_on, has_given }
+import ./laying { is_on, lies }
 import ./ring { Way, fits }
 import ./shape { Face, Side, edges_of, faces, steps_between }
 import ./words { Letter }
@@ -23,15 +24,6 @@ pub spec fn has_typed(letters: Letters, game: Game, face: Face, typed: [Letter])
 
 pub spec fn leaves_out(letters: Letters, game: Game, face: Face, other: Face) -> Bool {
   other != face and game.written[other] is some(own) and not is_on(letters, other, own.word)
-}
-
-// The text goes around the face, at some turn and in some direction.
-pub spec fn is_on(letters: Letters, face: Face, text: [Letter]) -> Bool {
-  any way: Way { lies(letters, face, text, way) }
-}
-
-pub spec fn lies(letters: Letters, face: Face, text: [Letter], way: Way) -> Bool {
-  every position, letter in text { letters[edges_of(face)[way.side_of(position)]] == letter }
 }
 
 // Letters that have to go around one face.

@@ -2,10 +2,11 @@
 import ./ball { Letters, ring_at }
 import ./draft { Typed }
 import ./game { Game }
+import ./laying { is_on, lies }
 import ./layout { cost, layouts_for }
 import ./lexicon { is_impossible }
 import ./ring { Reading, first_way }
-import ./room { Obstacle, has_layout, has_room, is_layout, is_on, is_to_blame, lies, obstacle_to }
+import ./room { Obstacle, has_layout, has_room, is_layout, is_to_blame, obstacle_to }
 import ./shape { Face, faces, side_count }
 import ./words { Word, as_word, listed_words }
 
