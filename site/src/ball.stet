@@ -25,6 +25,14 @@ pub fn write_at(edit letters: Letters, face: Face, by_side: Word) {
   for side in sides { letters[edges_of(face)[side]] = by_side[side] }
 }
 
+// No listed word fits, at any turn or in either direction.
+pub spec fn is_impossible(around: Ring) -> Bool {
+  opaque
+
+  every word in listed_words { not ring.could_read_as(around, word) }
+}
+
+// The ring is full, and reads as a listed word.
 pub spec fn is_finished(around: Ring) -> Bool {
   opaque
 
@@ -46,10 +54,20 @@ pub spec fn is_part_of(part: Letters, whole: Letters) -> Bool {
 pub proof fn part_of_a_finished_face_has_a_word(part: Ring, whole: Ring) {
   require is_finished(whole)
     and every side: Side { part[side] is none or part[side] == whole[side] }
-  claim any word in listed_words { ring.could_read_as(part, word) }
+  claim not is_impossible(part)
 
   prove every word in listed_words {
     if ring.reads_as(whole, word) { ring.could_read_as(part, word) }
+  }
+}
+
+pub proof fn more_letters_keep_a_ring_impossible(fewer: Ring, more: Ring) {
+  require is_impossible(fewer)
+    and every side in 0..5 { fewer[side] is none or more[side] == fewer[side] }
+  claim is_impossible(more)
+
+  prove every word in listed_words {
+    if ring.could_read_as(more, word) { ring.could_read_as(fewer, word) }
   }
 }
 

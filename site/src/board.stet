@@ -1,9 +1,9 @@
 // A board is all that the two views show, apart from where things are. They're given the same one,
 // and look up each bead's letter by its edge, so they can't disagree.
-import ./ball { Letters, is_part_of, ring_at }
+import ./ball { Letters, is_impossible, is_part_of, ring_at }
 import ./draft { Draft }
 import ./game { Game }
-import ./ring { Ring, Status, Way, could_read_as, reads_as }
+import ./ring { Ring, Status, Way, reads_as }
 import ./shape { Edge, Face, edge_count, edges_of, faces }
 import ./words { Letter, listed_words }
 
@@ -18,9 +18,7 @@ pub fn Board.new(game: Game) -> Board {
   claim every face: Face { result.statuses[face] == game.status(face) }
 
   // The ball closes exactly when all twelve faces read as listed words.
-  claim result.is_closed() == every face: Face {
-    any word in listed_words { reads_as(game.ring(face), word) }
-  }
+  claim result.is_closed() == ball.is_closed(game.letters)
 
   Board {
     letters: game.letters,
@@ -148,7 +146,7 @@ spec fn shows_typed(board: Board, rest: Game, face: Face, typed: [Letter], way: 
 
 spec fn is_true_of(around: Ring, status: Status) -> Bool {
   match status {
-    :impossible => every word in listed_words { not could_read_as(around, word) }
+    :impossible => is_impossible(around)
     :finished(reading) => listed_words.has(reading.word) and reads_as(around, reading.word)
     :open => true
   }
@@ -158,10 +156,8 @@ proof fn more_letters_keep_a_status_true(game: Game, letters: Letters, face: Fac
   require is_part_of(game.letters, letters)
   claim is_true_of(ring_at(letters, face), game.status(face))
 
-  (fewer, more) = (game.ring(face), ring_at(letters, face))
-  prove every side in 0..5 { fewer[side] is none or more[side] == fewer[side] }
-  prove every word in listed_words {
-    if could_read_as(more, word) { could_read_as(fewer, word) }
+  if game.status(face) is :impossible {
+    ball.more_letters_keep_a_ring_impossible(game.ring(face), ring_at(letters, face))
   }
 }
 

@@ -1,8 +1,8 @@
 // A game is a puzzle, the words that the player has written, and the letters that hints revealed.
-import ./ball { Letters, is_part_of, no_letters, ring_at, write_at }
+import ./ball { Letters, is_finished, is_impossible, is_part_of, no_letters, ring_at, write_at }
 import ./laying { a_word_settles_its_face, lies }
 import ./puzzle { Puzzle }
-import ./ring { Reading, Ring, Status, could_read_as, fits, reads_as }
+import ./ring { Reading, Ring, Status, fits, reads_as }
 import ./shape { Edge, Face, edge_count, edges_of, face_count }
 import ./words { listed_words }
 
@@ -174,9 +174,8 @@ spec fn Game.is_right_so_far(self, face: Face, guide: Letters) -> Bool {
 }
 
 pub fn Game.status(self, face: Face) -> Status {
-  claim (result is :impossible)
-    == every word in listed_words { not could_read_as(@ring(face), word) }
-  claim (result is :finished(_)) == any word in listed_words { reads_as(@ring(face), word) }
+  claim (result is :impossible) == is_impossible(@ring(face))
+  claim (result is :finished(_)) == is_finished(@ring(face))
   claim if result is :finished(reading) {
     listed_words.has(reading.word) and reads_as(@ring(face), reading.word)
   }
@@ -196,9 +195,7 @@ pub fn Game.status(self, face: Face) -> Status {
   }
 
   prove every guide in @puzzle.guides.value {
-    if @is_right_so_far(face, guide) {
-      any word in listed_words { could_read_as(@ring(face), word) }
-    }
+    if @is_right_so_far(face, guide) { not is_impossible(@ring(face)) }
   } by {
     ball.part_of_a_finished_face_has_a_word(@ring(face), ring_at(guide, face))
   }

@@ -1,10 +1,10 @@
 // Which layouts a typed word is offered, and in what order.
-import ./ball { Letters, is_part_of, ring_at }
+import ./ball { Letters, is_impossible, is_part_of, ring_at }
 import ./counting { as_many_means_the_same }
 import ./draft { placed }
 import ./game { Game, has_given, is_turned, words_that_agree_are_kept }
 import ./laying { a_word_settles_its_face, displaces, is_on, laid_as_in, lies }
-import ./lexicon { Lexicon, is_impossible }
+import ./lexicon { Lexicon }
 import ./ring { Reading, Way }
 import ./room { Piece, has_layout, is_layout, more_letters_keep_a_piece, words_around }
 import ./shape { Face, Side, edges_of, face_count, faces }
@@ -216,7 +216,7 @@ proof fn more_letters_never_cost_less(fewer: Letters, more: Letters, game: Game,
   prove every other: Face {
     if is_impossible(ring_at(fewer, other)) { is_impossible(ring_at(more, other)) }
   } by {
-    lexicon.more_letters_keep_a_ring_impossible(ring_at(fewer, other), ring_at(more, other))
+    ball.more_letters_keep_a_ring_impossible(ring_at(fewer, other), ring_at(more, other))
   }
 
   as_many_means_the_same(

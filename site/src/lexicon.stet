@@ -1,4 +1,5 @@
 // Tells whether any listed word fits a ring, for a search that has to ask thousands of times.
+import ./ball { is_impossible }
 import ./ring { Ring, could_read_as, first_way }
 import ./words { Letter, Word, listed_words }
 
@@ -11,22 +12,6 @@ pub type Lexicon {
   claim every around, answer in @answers { answer == is_impossible(around) }
 
 pub fn Lexicon.new() -> Lexicon { Lexicon {} }
-
-pub spec fn is_impossible(around: Ring) -> Bool {
-  opaque
-
-  every word in listed_words { not could_read_as(around, word) }
-}
-
-pub proof fn more_letters_keep_a_ring_impossible(fewer: Ring, more: Ring) {
-  require is_impossible(fewer)
-    and every side in 0..5 { fewer[side] is none or more[side] == fewer[side] }
-  claim is_impossible(more)
-
-  prove every word in listed_words {
-    if could_read_as(more, word) { could_read_as(fewer, word) }
-  }
-}
 
 spec fn are_all_with(letter: Letter, words: [Word]) -> Bool {
   every word: Word {

@@ -1,10 +1,9 @@
 // Whether typed letters can be written, and why not if they can't.
-import ./ball { Letters, ring_at }
+import ./ball { Letters, is_impossible, ring_at }
 import ./draft { Typed }
 import ./game { Game }
 import ./laying { is_on, lies }
 import ./layout { cost, layouts_for }
-import ./lexicon { is_impossible }
 import ./ring { Reading, first_way }
 import ./room { Obstacle, has_layout, has_room, is_layout, is_to_blame, obstacle_to }
 import ./shape { Face, faces, side_count }
