@@ -40,6 +40,4 @@ pub fn laid_as_in(letters: Letters, face: Face, written: Reading?) -> Reading? {
 pub proof fn a_word_settles_its_face(a: Letters, b: Letters, face: Face, reading: Reading) {
   require lies(a, face, reading.word, reading.way) and lies(b, face, reading.word, reading.way)
   claim every edge in edges_of(face) { a[edge] == b[edge] }
-
-  ring.reaches_every_side(reading.way)
 }

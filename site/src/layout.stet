@@ -311,12 +311,6 @@ proof fn a_face_shows_its_way(letters: Letters, face: Face, word: Word, way: Way
 proof fn turning_gives_a_layout(game: Game, face: Face, word: Word, next: Game) {
   require only_turns(game, face, word, next)
   claim is_layout(next.letters, game, face, word)
-
-  prove every other: Face {
-    if next.written[other] is some(own) { is_on(next.letters, other, own.word) }
-  } by {
-    if next.written[other] is some(own) { prove lies(next.letters, other, own.word, own.way) }
-  }
 }
 
 // The faces whose words are turned by writing on this one.

@@ -64,8 +64,6 @@ pub proof fn a_word_that_fits_is_accepted(reading: Reading, game: Game, face: Fa
   if game.with_word(face, reading) is some(next) {
     prove every other: Face {
       if next.written[other] is some(own) { is_on(next.letters, other, own.word) }
-    } by {
-      if next.written[other] is some(own) { prove lies(next.letters, other, own.word, own.way) }
     }
 
     prove is_layout(next.letters, game, face, reading.word)
