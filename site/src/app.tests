@@ -1,8 +1,21 @@
 import test_tabs { BoundingBox, css, open_blank_tab, open_tab }
-import ./page_helpers { flat_view }
+import ./page_helpers { flat_view, messages, text_of, write }
 import ./shape { faces }
 
 with test_tabs
+
+test "the example in README.md goes as it says" {
+  tab = open_tab("/?level=tricky&ball=2")
+  expect text_of(tab, "#clue") == "1 Venetian street"
+  write(tab, "canal")
+  expect text_of(tab, "#clue") == "2 Where land meets sea"
+  tab.type("Word", "coast")
+  expect text_of(tab, "#advice") == "COAST fits. Press Enter to write it. CANAL would turn."
+  tab.press("enter")
+  expect messages(tab) == ["CANAL was turned to make room."]
+  expect tab.name_of(css("#folding")) == "The ball, with 1 of its 11 hinges folded"
+  expect text_of(tab, "#clue") == "3 Sour yellow fruit"
+}
 
 test "a click on the flat view selects that face" {
   drawing = flat_view(open_tab("/"))

@@ -3,8 +3,9 @@ import ./page_helpers { text_of, write }
 
 with test_tabs
 
-test "starting over asks first" {
+test "starting over asks first, and erases the words and the hints" {
   tab = open_tab("/")
+  tab.click("Hint")
   write(tab, "spice")
   tab.click("Start over")
   tab.click("Cancel")

@@ -1,6 +1,6 @@
 // Moves and Undo. Making room and taking hints have files of their own.
 import test_tabs { open_tab }
-import ./page_helpers { selected_number, text_of, write }
+import ./page_helpers { answers, selected_number, text_of, write }
 
 with test_tabs
 
@@ -27,4 +27,15 @@ test "Undo doesn't reach from one ball into another" {
   expect tab.is_enabled("Undo")
   tab.click("Tricky")
   expect tab.is_disabled("Undo")
+}
+
+test "Undo doesn't go back past a reload, or take back the move that closes the ball" {
+  tab = open_tab("/")
+  write(tab, answers[0])
+  tab.reload()
+  expect tab.is_disabled("Undo")
+  for answer in answers[1..9] { write(tab, answer) }
+  expect tab.is_visible("Undo")
+  write(tab, answers[9])
+  expect not tab.is_visible("Undo")
 }

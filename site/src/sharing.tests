@@ -221,6 +221,7 @@ test "a link opens in a browser that can't save" {
   tab = open_blank_tab()
   tab.set_storage_full(true)
   tab.visit(sample_link)
+  expect tab.address() == "/?level=tricky&ball=2"
   write(tab, "lemon")
   expect text_of(tab, "li .word") == "CANAL | COAST | LEMON"
 }
