@@ -36,6 +36,15 @@ pub fn Board.with_preview(self, game: Game, face: Face, draft: Draft, layout: Ga
   claim if not @is_closed() and layout is some(next) { result.letters == next.letters }
   claim if layout is none and draft.letters.is_empty() { result == self }
 
+  // What's proved of the two kinds of preview below is therefore true of what's shown.
+  claim if not @is_closed() and layout is some(next) {
+    result == Board.with_layout(game, face, next)
+  }
+
+  claim if not @is_closed() and layout is none and not draft.letters.is_empty() {
+    result == Board.with_draft(game, face, draft)
+  }
+
   if @is_closed() { return self }
   if layout is some(next) { return Board.with_layout(game, face, next) }
   if draft.letters.is_empty() { self } else { Board.with_draft(game, face, draft) }
